@@ -1,0 +1,14 @@
+// The tables that a statement may name. Planners work together, so they all reach every row.
+import sql
+import server/row_ids
+import server/tables
+
+pub type Possessions {}
+Possessions is tables.Shared { name = "possession" }
+
+pub Possessions is row_ids.Table {
+  Key = Int
+  fn column() -> row_ids.Column { Possessions.whole().ids_in("id") }
+}
+
+pub fn possessions() -> sql.Writable<Possessions, sql.Everyone> { Possessions.rows() }

@@ -1,0 +1,30 @@
+// The tables, and the rules that Postgres itself enforces on them.
+import server/db
+import server/idempotency_sql
+import server/members_sql
+import server/session_sql
+
+pub type Migrations {}
+
+// At startup the server runs any of these that it hasn't run before. To change a table, add a step
+// at the end, and never edit one that has been released.
+pub Migrations is db.Schema {
+  steps = [
+    db.app_id("91eb1ea56b1c9659"),
+    members_sql.create_table,
+    session_sql.create_table,
+    idempotency_sql.create_table,
+    db.step(
+      "create_possession",
+      """
+        create table possession (
+          id bigserial primary key,
+          line text not null,
+          from_mileage text not null,
+          to_mileage text not null,
+          starts_at timestamptz not null,
+          ends_at timestamptz not null)
+        """,
+    ),
+  ]
+}

@@ -1,0 +1,41 @@
+// Stores planned possessions, and publishes their operating notices. Any number of copies can share
+// the database. NOTES.md lists the rules that must always hold.
+import cores
+import settings
+import system
+import server/config
+import server/db { Db }
+import server/http
+import server/session
+import server/session_sql
+import ./accounts
+import ./database
+import ./possessions
+
+fn add_routes(edit router: http.Router<Text>) {
+  accounts.add_routes(edit router)
+  possessions.add_routes(edit router)
+  router.health("/healthz", () => true)
+}
+
+pub fn main() {
+  system.private_file_modes()
+  host = settings.host("HOST") else "127.0.0.1"
+  port = settings.port("PORT") else 8080
+  http_config = http.Config { max_body: 65_536, staff_role: accounts.admin_role }
+
+  // Check the settings first, since a migration can't be undone.
+  http_config.validate(host)
+
+  // Transactions behave as if they ran one at a time, across all copies of the server. So what a
+  // handler has checked is still true when it commits.
+  var opened = db.open_from_settings(db.all_serializable())
+  opened.migrate<database.Migrations>()
+  with Db = opened { accounts.add_first_admin() }
+
+  cores.each(config.core_count(port), _ => {
+    with Db = opened, session.Sessions = session_sql.in_db() {
+      http.serve(host, port, http_config, accounts.identify, http.json_errors, add_routes)
+    }
+  })
+}

@@ -1,0 +1,58 @@
+// What a planner records about a possession: its line, mileages and times.
+import json { Json }
+import sql { Row }
+import unicode
+
+const chains_per_mile = 80
+
+type Miles = Int where 0 <= it <= 9999
+type Chains = Int where 0 <= it < chains_per_mile
+
+// A distance along a line, which is written as "12m 40ch".
+pub data Mileage { miles: Miles, chains: Chains }
+
+pub Mileage is Shown {
+  fn text(self) -> Text { "{@miles}m {@chains.zero_pad(2)}ch" }
+}
+
+pub Mileage is FromText {
+  misfit = "must be miles and chains, from 0m 00ch to 9999m 79ch"
+
+  fn read(text: Str) -> Mileage? {
+    (miles, chains) = (try text.strip_suffix("ch")).cut_text("m ")
+    Mileage {
+      miles: try Miles.of(try digits(miles)),
+      chains: try Chains.of(try digits(try chains)),
+    }
+  }
+}
+
+fn digits(text: Str) -> Int? { Int.of(try text.to_u64()) }
+
+fn Mileage.in_chains(self) -> Int { @miles * chains_per_mile + @chains }
+
+// A line break in a name could pass for another line of a notice.
+fn is_line_name(text: Str) -> Bool {
+  not unicode.trim(text).is_empty()
+    and text.char_count() <= 200
+    and not text.char_list().any(char => char.is_unsafe_to_print() or char == '\n' or char == '\t')
+}
+
+pub type LineName = Text where is_line_name(it), "must be one line of 1 to 200 characters"
+
+// From 1970 to 9998, so that every day that's worked out from it is a date too.
+pub type PlanTime = Moment where 0 <= it.ms() < 253_370_764_800_000, "must be from 1970 to 9998"
+
+pub data Plan {
+  line: LineName,
+  from_mileage: Mileage,
+  to_mileage: Mileage,
+  starts_at: PlanTime,
+  ends_at: PlanTime,
+}
+  where from_mileage.in_chains() <= to_mileage.in_chains(),
+    "to_mileage can't be before from_mileage",
+    starts_at < ends_at, "ends_at must be after starts_at"
+
+pub Plan is Json
+pub Plan is Row
