@@ -2,6 +2,7 @@
 import json { Json }
 import sql { Row }
 import unicode
+import ./calendar { Week }
 
 const chains_per_mile = 80
 
@@ -56,3 +57,6 @@ pub data Plan {
 
 pub Plan is Json
 pub Plan is Row
+
+// A possession that runs on into the next week belongs to the one that it starts in.
+pub fn Plan.week(self) -> Week { calendar.week_of(calendar.day_at(@starts_at)) }

@@ -27,3 +27,29 @@ test "a plan that makes no sense is refused" {
     }
   })
 }
+
+test "a possession shows its railway week, and when its notices are due" {
+  with_server(() => {
+    planner = log_in("admin")
+    id = planner.post("/possessions", plan_on("2027-06-16")).int_at("id")
+    shown = planner.get("/possessions/{id}")
+    expect shown.text_at("week_starts_on") == "2027-06-12"
+    expect shown.json_at("notices_due_on")
+      == `{"provisional":"2027-03-20","confirmed":"2027-05-01","final":"2027-05-29"}`
+    expect planner.get("/possessions/{id + 1}").status() == 404
+  })
+}
+
+test "possessions are listed a page at a time" {
+  with_server(() => {
+    planner = log_in("admin")
+    for line in ["Up", "Down"] {
+      _ = planner.post("/possessions", plan_on("2027-06-16", line))
+    }
+
+    first = planner.get("/possessions?limit=1")
+    expect first.int_at("items.size") == 1 and first.text_at("items.0.plan.line") == "Up"
+    second = planner.get("/possessions?after={first.text_at("next")}")
+    expect second.int_at("items.size") == 1 and second.text_at("items.0.plan.line") == "Down"
+  })
+}
