@@ -1,6 +1,7 @@
 // The tables, and the rules that Postgres itself enforces on them.
 import server/db
 import server/idempotency_sql
+import server/jobs_sql
 import server/members_sql
 import server/session_sql
 
@@ -14,6 +15,8 @@ pub Migrations is db.Schema {
     members_sql.create_table,
     session_sql.create_table,
     idempotency_sql.create_table,
+    jobs_sql.create_calls_table,
+    members_sql.create_reset_table,
     db.step(
       "create_possession",
       """

@@ -10,11 +10,15 @@ import server/session
 import server/session_sql
 import ./accounts
 import ./database
+import ./mailer { Mailer }
 import ./possessions
 
-fn add_routes(edit router: http.Router<Text>) {
+fn add_routes(edit router: http.Router<Text>, outgoing: Mailer) {
+  from outgoing
+
   accounts.add_routes(edit router)
   possessions.add_routes(edit router)
+  router.background(() => accounts.mail_codes(outgoing))
   router.health("/healthz", () => true)
 }
 
@@ -26,6 +30,7 @@ pub fn main() {
 
   // Check the settings first, since a migration can't be undone.
   http_config.validate(host)
+  _ = mailer.from_settings()
 
   // Transactions behave as if they ran one at a time, across all copies of the server. So what a
   // handler has checked is still true when it commits.
@@ -34,8 +39,16 @@ pub fn main() {
   with Db = opened { accounts.add_first_admin() }
 
   cores.each(config.core_count(port), _ => {
+    outgoing = mailer.from_settings()
     with Db = opened, session.Sessions = session_sql.in_db() {
-      http.serve(host, port, http_config, accounts.identify, http.json_errors, add_routes)
+      http.serve(
+        host,
+        port,
+        http_config,
+        accounts.identify,
+        http.json_errors,
+        router => add_routes(edit router, outgoing),
+      )
     }
   })
 }

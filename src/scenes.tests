@@ -2,7 +2,10 @@
 // and clock. A scene begins on Monday 2027-03-01, at 09:00.
 import json
 import server/db { Schema }
-import server/scenarios { Reply, TestClient, anonymous, as_user }
+import server/scenarios {
+  Reply, TestClient, anonymous, as_user, Checkpoint, becomes_true, checkpoint, last_as_reply,
+  mail_relay_address,
+}
 import server/test_db
 import ./database
 import ./main
@@ -10,7 +13,13 @@ import ./main
 pub const password: Str = "a password for tests"
 
 pub fn with_server(scene: fn()) {
-  settings = ["ADMIN_EMAIL=admin@example.com", "ADMIN_PASSWORD={password}"]
+  settings = [
+    "ADMIN_EMAIL=admin@example.com",
+    "ADMIN_PASSWORD={password}",
+    "SMTP={mail_relay_address("smtp")}",
+    "MAIL_FROM=planning@example.com",
+  ]
+
   test_db.run(main.main, database.Migrations.steps, settings: settings.map(it => it[..]), scene)
 }
 
@@ -20,6 +29,28 @@ pub fn try_login(name: Str, typed: Str = password) -> Reply {
 }
 
 pub fn log_in(name: Str) -> TestClient { as_user(name).with_login(try_login(name)) }
+
+// Waits for a mail to this person, and returns the code in it.
+pub fn mailed_code(since: Checkpoint, name: Str) -> Text {
+  prefix = "MAIL {name}@example.com"
+  expect becomes_true(20s, () => not since.outgoing_calls(prefix).is_empty())
+  copy last_as_reply(since.outgoing_calls(prefix)).body.lines()[0]
+}
+
+pub fn choose_password(code: Str, chosen: Str = password) -> Reply {
+  anonymous().post("/password", json.object().put("code", code).put("password", chosen).finish())
+}
+
+pub fn invite(by: TestClient, name: Str) -> Reply {
+  by.post("/planners", json.object().put("name", "{name}@example.com").finish())
+}
+
+pub fn add_planner(name: Str) -> TestClient {
+  since = checkpoint()
+  expect invite(log_in("admin"), name).status() == 204
+  expect choose_password(mailed_code(since, name)).status() == 204
+  log_in(name)
+}
 
 // The JSON of a plan for the night that begins on `day`.
 pub fn plan_on(day: Str, line: Str = "Up Main") -> Text {
