@@ -1,5 +1,6 @@
 // The tables that a statement may name. Planners work together, so they all reach every row.
 import sql
+import server/owned
 import server/row_ids
 import server/tables
 
@@ -12,3 +13,9 @@ pub Possessions is row_ids.Table {
 }
 
 pub fn possessions() -> sql.Writable<Possessions, sql.Everyone> { Possessions.rows() }
+pub fn possession_table() -> owned.Whole<Possessions, tables.Nobody> { Possessions.whole() }
+
+pub type Notices {}
+Notices is tables.Shared { name = "notice" }
+
+pub fn notices() -> sql.Writable<Notices, sql.Everyone> { Notices.rows() }

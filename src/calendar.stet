@@ -15,6 +15,12 @@ pub table Stage | lead_weeks: Int {
 pub Stage is Json
 pub Stage is Row
 
+pub table Stage.following(self) -> Stage? {
+  :provisional => :confirmed
+  :confirmed   => :final
+  :final       => none
+}
+
 // A day's number, counted from 1970-01-01. The lower bound leaves room for any lead time.
 pub type Day = Int where -1000 <= it <= 2_932_896
 
@@ -60,3 +66,7 @@ pub proof fn notices_fall_due_in_order(week: Week) {
 const railway_zone: zone.Zone = tzdata.load("Europe/London") else panic("tzdata has London")
 
 pub fn day_at(moment: Moment) -> Day { railway_zone.to_local(moment).date.day_number() }
+
+pub fn start_of(day: Day) -> Moment { railway_zone.start_of_day(date_of(day)) }
+
+pub fn local_text(moment: Moment) -> Text { railway_zone.format("%a %F %H:%M %Z", moment) }

@@ -25,3 +25,8 @@ test "the first and last times that a plan can have are in a week" {
   expect week_at("1970-01-01T00:00:00Z") == "1969-12-27"
   expect week_at("9998-12-31T23:59:59Z") == "9998-12-26"
 }
+
+test "a day starts at its first moment" (today: Day) {
+  if today < 0 { return }
+  expect day_at(start_of(today)) == today and day_at(start_of(today) - 1ms) == today - 1
+}

@@ -26,7 +26,26 @@ pub Migrations is db.Schema {
           from_mileage text not null,
           to_mileage text not null,
           starts_at timestamptz not null,
-          ends_at timestamptz not null)
+          ends_at timestamptz not null,
+          next_stage text,
+          next_due_at timestamptz);
+        create index possession_by_due_time on possession (next_due_at, id)
+          where next_due_at is not null
+        """,
+    ),
+    db.step(
+      "create_notice",
+      """
+        create table notice (
+          id bigserial primary key,
+          possession_id bigint not null references possession,
+          stage text not null,
+          version bigint not null,
+          due_on date not null,
+          issued_at timestamptz not null default now(),
+          subject text not null,
+          body text not null,
+          constraint version_is_issued_once unique (possession_id, stage, version))
         """,
     ),
   ]

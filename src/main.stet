@@ -11,13 +11,17 @@ import server/session_sql
 import ./accounts
 import ./database
 import ./mailer { Mailer }
+import ./notices
 import ./possessions
+import ./scheduler
 
 fn add_routes(edit router: http.Router<Text>, outgoing: Mailer) {
   from outgoing
 
   accounts.add_routes(edit router)
   possessions.add_routes(edit router)
+  notices.add_routes(edit router)
+  router.background(scheduler.run)
   router.background(() => accounts.mail_codes(outgoing))
   router.health("/healthz", () => true)
 }

@@ -1,10 +1,12 @@
 // Helpers for the tests that run the real server beside an empty database, on a simulated network
 // and clock. A scene begins on Monday 2027-03-01, at 09:00.
 import json
+import sql
+import time
 import server/db { Schema }
 import server/scenarios {
   Reply, TestClient, anonymous, as_user, Checkpoint, becomes_true, checkpoint, last_as_reply,
-  mail_relay_address,
+  mail_relay_address, move_clock,
 }
 import server/test_db
 import ./database
@@ -61,4 +63,23 @@ pub fn plan_on(day: Str, line: Str = "Up Main") -> Text {
     .put("starts_at", "{day}T01:00:00Z")
     .put("ends_at", "{day}T05:30:00Z")
     .finish()
+}
+
+// Books a possession ahead of its freeze, and returns its id.
+pub fn book(planner: TestClient, day: Str) -> Int {
+  booked = planner.post("/possessions", plan_on(day))
+  expect booked.status() == 201
+  booked.int_at("id")
+}
+
+pub fn skip_to(moment: Str) {
+  move_clock((time.parse(moment) else panic("not a time")) - Moment.from_ms(checkpoint().at))
+}
+
+// The one column of each row that a query returns.
+pub fn column(query: Sql) -> List<Text> { test_db.rows(query).map(row => row[0] else "null") }
+
+// The notices that have been issued for a possession, in order, as in "final 2".
+pub fn notices_of(id: Int) -> List<Text> {
+  column("select stage || ' ' || version from notice where possession_id = {id} order by id")
 }

@@ -1,0 +1,55 @@
+// The record of every notice that has been issued. Its words are fixed then, and never change.
+import error
+import json { Json }
+import sql { Row }
+import time { Date }
+import server/db { Page, Tx }
+import server/http { SignedIn }
+import server/owned
+import server/row
+import server/verbs { Verbs }
+import ./access
+import ./calendar { Stage }
+import ./lifecycle { Possession }
+import ./wording
+
+pub fn add_routes(edit router: http.Router<Text>) {
+  router.read("GET /notices", list)
+  router.read("GET /notices/:id", show)
+}
+
+data Notice is Json, Row {
+  id: Int,
+  possession_id: Int,
+  stage: Stage,
+  version: Int,
+  due_on: Date,
+  issued_at: Moment,
+  subject: Text,
+  body: Text,
+}
+
+// Adds the next version of one of a possession's notices.
+pub fn issue(edit tx: Tx, possession_id: Int, possession: Possession, stage: Stage) {
+  version = row.required(tx.one<Int>("""
+    select coalesce(max(version), 0) + 1 from {access.notices()}
+    where possession_id = {possession_id} and stage = {stage}
+    """))
+
+  due_on = calendar.date_of(stage.due_day(possession.plan.week()))
+  (subject, body) = wording.notice(possession_id, possession, stage, version)
+  tx.execute("""
+    insert into {access.notices()} (possession_id, stage, version, due_on, subject, body)
+    values ({possession_id}, {stage}, {version}, {due_on}, {subject}, {body})
+    """)
+}
+
+data Filter is http.Query { possession_id: Int? = none }
+
+fn list(_: SignedIn<Text>, filter: Filter, paging: owned.Wanted<100>) -> Page<Notice> {
+  var rows = access.notices()
+  if filter.possession_id is some(id) { rows = rows.where("possession_id = {id}") }
+  db.page<Notice>(rows, "id", paging.page())
+}
+
+fn show(_: SignedIn<Text>, id: Int) -> Notice { error.found(db.find<Notice>(access.notices(), id)) }
