@@ -45,6 +45,9 @@ pub Migrations is db.Schema {
           issued_at timestamptz not null default now(),
           subject text not null,
           body text not null,
+          mail_key uuid not null default gen_random_uuid(),
+          status text not null default 'queued',
+          attempt text,
           constraint version_is_issued_once unique (possession_id, stage, version))
         """,
     ),

@@ -3,7 +3,11 @@ import settings
 import smtp
 import server/mail
 
-pub type Mailer { pub readonly relay: mail.Relay, pub readonly sender: smtp.Address }
+pub type Mailer {
+  pub readonly relay: mail.Relay,
+  pub readonly sender: smtp.Address,
+  pub readonly readers: smtp.Address,  // The mailing list that gets the notices.
+}
 
 // Fails if a setting is missing or wrong, with a message that names it.
 pub fn from_settings() -> Mailer {
@@ -11,6 +15,8 @@ pub fn from_settings() -> Mailer {
     relay: relay_from_settings(),
     sender: settings.parsed("MAIL_FROM", smtp.Address.parse, "an email address")
       else fail settings.invalid("MAIL_FROM", "it isn't set"),
+    readers: settings.parsed("NOTICES_TO", smtp.Address.parse, "an email address")
+      else fail settings.invalid("NOTICES_TO", "it isn't set"),
   }
 }
 

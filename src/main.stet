@@ -10,6 +10,7 @@ import server/session
 import server/session_sql
 import ./accounts
 import ./database
+import ./delivery
 import ./mailer { Mailer }
 import ./notices
 import ./possessions
@@ -22,6 +23,7 @@ fn add_routes(edit router: http.Router<Text>, outgoing: Mailer) {
   possessions.add_routes(edit router)
   notices.add_routes(edit router)
   router.background(scheduler.run)
+  router.background(() => delivery.run(outgoing))
   router.background(() => accounts.mail_codes(outgoing))
   router.health("/healthz", () => true)
 }

@@ -10,6 +10,7 @@ import server/row
 import server/verbs { Verbs }
 import ./access
 import ./calendar { Stage }
+import ./delivery
 import ./lifecycle { Possession }
 import ./wording
 
@@ -25,11 +26,12 @@ data Notice is Json, Row {
   version: Int,
   due_on: Date,
   issued_at: Moment,
+  status: delivery.Status,
   subject: Text,
   body: Text,
 }
 
-// Adds the next version of one of a possession's notices.
+// Adds the next version of one of a possession's notices, and queues its mail.
 pub fn issue(edit tx: Tx, possession_id: Int, possession: Possession, stage: Stage) {
   version = row.required(tx.one<Int>("""
     select coalesce(max(version), 0) + 1 from {access.notices()}
@@ -38,10 +40,13 @@ pub fn issue(edit tx: Tx, possession_id: Int, possession: Possession, stage: Sta
 
   due_on = calendar.date_of(stage.due_day(possession.plan.week()))
   (subject, body) = wording.notice(possession_id, possession, stage, version)
-  tx.execute("""
+  id = row.required(tx.execute_one<Int>("""
     insert into {access.notices()} (possession_id, stage, version, due_on, subject, body)
     values ({possession_id}, {stage}, {version}, {due_on}, {subject}, {body})
-    """)
+    returning id
+    """))
+
+  delivery.queue(edit tx, possession_id, id)
 }
 
 data Filter is http.Query { possession_id: Int? = none }

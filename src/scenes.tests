@@ -20,6 +20,7 @@ pub fn with_server(scene: fn()) {
     "ADMIN_PASSWORD={password}",
     "SMTP={mail_relay_address("smtp")}",
     "MAIL_FROM=planning@example.com",
+    "NOTICES_TO=operations@example.com",
   ]
 
   test_db.run(main.main, database.Migrations.steps, settings: settings.map(it => it[..]), scene)
@@ -82,4 +83,9 @@ pub fn column(query: Sql) -> List<Text> { test_db.rows(query).map(row => row[0] 
 // The notices that have been issued for a possession, in order, as in "final 2".
 pub fn notices_of(id: Int) -> List<Text> {
   column("select stage || ' ' || version from notice where possession_id = {id} order by id")
+}
+
+// The subjects of the notices that have reached the relay, in order.
+pub fn mailed(since: Checkpoint) -> List<Text> {
+  since.outgoing_calls("MAIL operations@example.com").map(call => call.header("subject"))
 }

@@ -1,0 +1,102 @@
+// Mails each notice once. A relay can't be asked what it already has, so a notice is marked as
+// `sending` just before the line that completes its mail, and only one try can hold that mark. If
+// the relay's answer is then lost, the notice ends up `unconfirmed`, and isn't sent again.
+import codec
+import json { Json }
+import smtp
+import sql { Row }
+import server/db { Tx }
+import server/jobs
+import server/jobs_sql
+import server/mail
+import server/row
+import ./access
+import ./mailer { Mailer }
+
+pub type Status = queued | sending | sent | unconfirmed | refused
+pub Status is Json
+pub Status is Row
+
+// A job's owner is the possession's id, and its value is the notice's.
+type Deliveries {}
+Deliveries is jobs_sql.Queue<Text> { name = "notices" }
+
+// A possession's notices are in one line, so an older one never overtakes a newer one.
+pub fn queue(edit tx: Tx, possession_id: Int, notice_id: Int) {
+  Deliveries {}.add(edit tx, "{possession_id}", "{notice_id}", line: "notices")
+}
+
+// Runs until the server stops. However long the relay is down, a notice waits for it.
+pub fn run(outgoing: Mailer) {
+  options = jobs.Options { give_up: :not_ever, try_timeout: mail.try_timeout }
+  Deliveries {}.run(
+    :one_peer,
+    (_: Text, job: jobs.Job<Text>) => try_to_send(outgoing, job.value),
+    save,
+    options,
+  )
+}
+
+data Letter is Row { id: Int, status: Status, mail_key: Text, subject: Text, body: Text }
+
+// Returns the notice's new status. If this fails, it's tried again.
+fn try_to_send(outgoing: Mailer, notice_id: Str) -> Status {
+  letter =
+    row.required(db.one<Letter>("select * from {access.notices()} where id = {notice_id}::int8"))
+  match letter.status {
+    :queued => {}
+    :sending => return :unconfirmed  // An earlier try was cut short.
+    :sent | :unconfirmed | :refused => return letter.status
+  }
+
+  message = smtp.Mail {
+    sender: smtp.Mailbox { name: "", address: outgoing.sender },
+    to: [smtp.Mailbox { name: "", address: outgoing.readers }],
+    subject: letter.subject,
+    text: letter.body,
+  }
+
+  attempt = codec.hex(Random.bytes(16))
+  match mail.try_send_smtp_if(
+    outgoing.relay,
+    letter.mail_key,
+    message,
+    confirm: () => mark(letter.id, attempt),
+  ) {
+    :done(_) => :sent
+    :outcome_unknown(_) => :unconfirmed
+    :give_up(reason, _) => {
+      Log.line("the relay refused notice {letter.id}: {reason}")
+      :refused
+    }
+    :retry(reason) | :busy(reason) => {
+      unmark(letter.id, attempt)
+      fail reason
+    }
+  }
+}
+
+// Returns false if another try has got there first.
+fn mark(notice_id: Int, attempt: Str) -> Bool {
+  marked = db.execute("""
+    update {access.notices()} set status = 'sending', attempt = {attempt}
+    where id = {notice_id} and status = 'queued'
+    """)
+
+  marked == 1
+}
+
+// For a try that's known to have sent nothing. It leaves any other try's mark alone.
+fn unmark(notice_id: Int, attempt: Str) {
+  _ = db.execute("""
+    update {access.notices()} set status = 'queued'
+    where id = {notice_id} and status = 'sending' and attempt = {attempt}
+    """)
+}
+
+fn save(_: Text, edit tx: Tx, notice_id: Text, status: Status) {
+  tx.must_change("update {access.notices()} set status = {status} where id = {notice_id}::int8")
+  if status != :sent {
+    tx.log_after_commit("notice {notice_id} is {status}, and needs a planner")
+  }
+}

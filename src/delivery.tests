@@ -1,0 +1,88 @@
+import server/scenarios {
+  Checkpoint, becomes_true, checkpoint, consistently, kill, set_peer, start, wait,
+}
+import ./scenes { book, column, log_in, mailed, skip_to, with_server }
+
+with scenarios
+
+// The provisional notice for this day is overdue when a scene begins, and the confirmed one isn't.
+const soon: Str = "2027-05-19"
+
+fn statuses() -> List<Text> { column("select status from notice order by id") }
+
+test "a notice is mailed on its due day, as it was issued" {
+  with_server(() => {
+    since = checkpoint()
+    _ = book(log_in("admin"), "2027-06-16")
+    skip_to("2027-03-19T23:59:55Z")
+    expect consistently(4s, () => mailed(since).is_empty())
+    expect becomes_true(5s, () => statuses() == ["sent"])
+    expect mailed(since) == ["Possession 1: provisional notice, version 1 (Up Main)"]
+    expect since.outgoing_calls("MAIL")[0].body.lines()
+      == log_in("admin").get("/notices/1").text_at("body").lines()
+  })
+}
+
+test "notices wait for the relay, even for weeks, and then go once each and in order" {
+  with_server(() => {
+    since = checkpoint()
+    set_peer("smtp", :down)
+    _ = book(log_in("admin"), soon)
+    wait(5s)
+    skip_to("2027-05-02T00:00:00Z")
+    wait(30s)
+    expect statuses() == ["queued", "queued", "queued"]
+
+    set_peer("smtp", :ok)
+    expect becomes_true(15m, () => statuses() == ["sent", "sent", "sent"])
+    expect mailed(since) == ["provisional", "confirmed", "final"].map(stage => {
+      "Possession 1: {stage} notice, version 1 (Up Main)"
+    })
+  })
+}
+
+test "a notice that the relay puts off is tried again" {
+  with_server(() => {
+    set_peer("smtp", :status(451))
+    _ = book(log_in("admin"), soon)
+    wait(5s)
+    expect statuses() == ["queued"]
+
+    since = checkpoint()
+    set_peer("smtp", :ok)
+    expect becomes_true(15m, () => statuses() == ["sent"])
+    expect mailed(since).size == 1
+  })
+}
+
+test "a notice isn't sent again if the server dies before the relay answers" {
+  with_server(() => {
+    since = checkpoint()
+    set_peer("smtp", :slow(5s))
+    _ = book(log_in("admin"), soon)
+    expect becomes_true(1m, () => statuses() == ["sending"])
+    wait(1s)
+    kill()
+    start([])
+    expect becomes_true(1m, () => statuses() == ["unconfirmed"])
+    expect mailed(since).size == 1 and since.was_logged("needs a planner")
+  })
+}
+
+test "whatever fails, a notice is issued once, never mailed twice, and never lost unnoticed" {
+  set_time_limit(10m)
+  with_server(() => {
+    since = checkpoint()
+    _ = book(log_in("admin"), "2027-06-16")
+    skip_to("2027-03-19T23:59:59Z")
+    simulate(() => wait(3s))
+
+    expect becomes_true(30m, () => statuses() == ["sent"] or statuses() == ["unconfirmed"])
+    wait(30s)
+    if statuses() == ["sent"] {
+      expect mailed(since).size == 1
+    } else {
+      expect mailed(since).size <= 1 and statuses() == ["unconfirmed"]
+    }
+  })
+}
