@@ -48,7 +48,8 @@ pub Migrations is db.Schema {
           mail_key uuid not null default gen_random_uuid(),
           status text not null default 'queued',
           attempt text,
-          constraint version_is_issued_once unique (possession_id, stage, version))
+          constraint version_is_issued_once unique (possession_id, stage, version));
+        create index notice_by_status on notice (status, id)
         """,
     ),
   ]

@@ -13,9 +13,12 @@ import server/row
 import ./access
 import ./mailer { Mailer }
 
-pub type Status = queued | sending | sent | unconfirmed | refused
+pub type Status = queued | sending | sent | unconfirmed | refused | dismissed
 pub Status is Json
 pub Status is Row
+
+// Whether the service has stopped trying, and a planner has to decide what happens next.
+pub fn Status.needs_planner(self) -> Bool { self is :unconfirmed | :refused }
 
 // A job's owner is the possession's id, and its value is the notice's.
 type Deliveries {}
@@ -46,7 +49,7 @@ fn try_to_send(outgoing: Mailer, notice_id: Str) -> Status {
   match letter.status {
     :queued => {}
     :sending => return :unconfirmed  // An earlier try was cut short.
-    :sent | :unconfirmed | :refused => return letter.status
+    :sent | :unconfirmed | :refused | :dismissed => return letter.status
   }
 
   message = smtp.Mail {
@@ -96,7 +99,7 @@ fn unmark(notice_id: Int, attempt: Str) {
 
 fn save(_: Text, edit tx: Tx, notice_id: Text, status: Status) {
   tx.must_change("update {access.notices()} set status = {status} where id = {notice_id}::int8")
-  if status != :sent {
+  if status.needs_planner() {
     tx.log_after_commit("notice {notice_id} is {status}, and needs a planner")
   }
 }

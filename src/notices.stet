@@ -17,6 +17,8 @@ import ./wording
 pub fn add_routes(edit router: http.Router<Text>) {
   router.read("GET /notices", list)
   router.read("GET /notices/:id", show)
+  router.change("POST /notices/:id/resend", resend)
+  router.change("POST /notices/:id/dismiss", dismiss)
 }
 
 data Notice is Json, Row {
@@ -49,12 +51,47 @@ pub fn issue(edit tx: Tx, possession_id: Int, possession: Possession, stage: Sta
   delivery.queue(edit tx, possession_id, id)
 }
 
-data Filter is http.Query { possession_id: Int? = none }
+data Filter is http.Query { possession_id: Int? = none, status: delivery.Status? = none }
 
 fn list(_: SignedIn<Text>, filter: Filter, paging: owned.Wanted<100>) -> Page<Notice> {
   var rows = access.notices()
   if filter.possession_id is some(id) { rows = rows.where("possession_id = {id}") }
+  if filter.status is some(status) { rows = rows.where("status = {status}") }
   db.page<Notice>(rows, "id", paging.page())
 }
 
 fn show(_: SignedIn<Text>, id: Int) -> Notice { error.found(db.find<Notice>(access.notices(), id)) }
+
+// For a notice that didn't arrive. It keeps its Message-ID, so if it did arrive after all, many
+// mailboxes will hide the copy.
+fn resend(_: SignedIn<Text>, edit tx: Tx, id: Int) {
+  notice = find_unsettled(edit tx, id)
+  later = tx.one<Int>("""
+    select id from {access.notices()} where possession_id = {notice.possession_id} and id > {id} limit 1
+    """)
+
+  if later is not none {
+    fail error.conflict("A later notice has replaced this one.", code: "superseded")
+  }
+
+  tx.save(access.notices(), notice, Notice { ..copy notice, status: :queued })
+  delivery.queue(edit tx, notice.possession_id, id)
+}
+
+// For a notice that did arrive, or that a later one has replaced.
+fn dismiss(_: SignedIn<Text>, edit tx: Tx, id: Int) {
+  notice = find_unsettled(edit tx, id)
+  tx.save(access.notices(), notice, Notice { ..copy notice, status: :dismissed })
+}
+
+fn find_unsettled(edit tx: Tx, id: Int) -> Notice {
+  notice = error.found(tx.find_for_update<Notice>(access.notices(), id))
+  if not notice.status.needs_planner() {
+    fail error.conflict(
+      "This notice is neither unconfirmed nor refused.",
+      code: "nothing_to_settle",
+    )
+  }
+
+  notice
+}
