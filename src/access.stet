@@ -19,3 +19,13 @@ pub type Notices {}
 Notices is tables.Shared { name = "notice" }
 
 pub fn notices() -> sql.Writable<Notices, sql.Everyone> { Notices.rows() }
+
+pub type Changes {}
+Changes is tables.Shared { name = "change" }
+
+pub Changes is row_ids.Table {
+  Key = Int
+  fn column() -> row_ids.Column { Changes.whole().ids_in("id") }
+}
+
+pub fn changes() -> sql.Writable<Changes, sql.Everyone> { Changes.rows() }

@@ -22,15 +22,36 @@ pub Migrations is db.Schema {
       """
         create table possession (
           id bigserial primary key,
+          revision bigint not null,
           line text not null,
           from_mileage text not null,
           to_mileage text not null,
           starts_at timestamptz not null,
           ends_at timestamptz not null,
+          is_canceled boolean not null,
           next_stage text,
+          reached text,
           next_due_at timestamptz);
         create index possession_by_due_time on possession (next_due_at, id)
           where next_due_at is not null
+        """,
+    ),
+    db.step(
+      "create_change",
+      """
+        create table change (
+          id bigserial primary key,
+          possession_id bigint not null references possession,
+          revision bigint not null,
+          line text not null,
+          from_mileage text not null,
+          to_mileage text not null,
+          starts_at timestamptz not null,
+          ends_at timestamptz not null,
+          is_canceled boolean not null,
+          author_id text not null references st_member,
+          proposed_at timestamptz not null default now());
+        create index change_by_possession on change (possession_id, id)
         """,
     ),
     db.step(
@@ -42,6 +63,7 @@ pub Migrations is db.Schema {
           stage text not null,
           version bigint not null,
           due_on date not null,
+          change_id bigint constraint change_is_reissued_once unique references change,
           issued_at timestamptz not null default now(),
           subject text not null,
           body text not null,

@@ -1,20 +1,26 @@
-// The rules about a possession over its life: which notices it's owed, and when. Nothing here reads
-// the clock or the database, and no other module can edit a possession.
+// The rules about a possession over its life: which notices it's owed, and how it may change.
+// Nothing here reads the clock or the database, and no other module can edit a possession.
+import json { Json }
 import sql { Row }
 import ./calendar { Day, Stage }
 import ./plans { Plan }
 
 pub type Possession {
+  pub readonly revision: Size,  // How many changes it has had, counting its booking.
   pub readonly plan: Plan,
-  pub readonly next_stage: Stage?,  // The next notice to issue, if any is left.
+  pub readonly is_canceled: Bool = false,
+  pub readonly next_stage: Stage?,      // The next notice to issue, if any is left.
+  pub readonly reached: Stage? = none,  // The furthest notice that has ever been issued.
 }
+  claim not @is_canceled or @next_stage is none
 
 pub Possession is Row
 
+// A possession that's about to be booked. The booking is its first change.
 pub fn Possession.new(plan: Plan) -> Possession {
   claim result.plan == plan and every stage: Stage { result.awaits(stage) }
 
-  Possession { plan, next_stage: :provisional }
+  Possession { revision: 0, plan, next_stage: :provisional }
 }
 
 // Whether this notice is still to be issued.
@@ -53,7 +59,10 @@ pub fn Possession.take_due(edit self, today: Day) -> List<Stage> {
   }
 
   claim is_in_order(result)
-  claim @plan == old @plan
+
+  // The final notice freezes it for good, and nothing else about it changes.
+  claim @is_frozen() == ((old self).is_frozen() or result.has(:final))
+  claim @revision == old @revision and @plan == old @plan and @is_canceled == old @is_canceled
 
   week = @plan.week()
   var due = List<Stage>()
@@ -61,8 +70,79 @@ pub fn Possession.take_due(edit self, today: Day) -> List<Stage> {
     if @next_stage == stage and stage.due_day(week) <= today {
       due.push(stage)
       @next_stage = stage.following()
+      @note_issued(stage)
     }
   }
 
   due
+}
+
+fn Possession.note_issued(edit self, stage: Stage) {
+  if not (@reached is some(furthest) and Int(furthest) > Int(stage)) { @reached = stage }
+}
+
+// ## Changes
+
+// What a planner wants a possession to become.
+pub data Change { revision: Size, plan: Plan, is_canceled: Bool, author_id: Text }
+pub Change is Json
+pub Change is Row
+
+pub type Refusal = canceled | out_of_date | unchanged | needs_sign_off
+
+// The notices that a change sets off: those that it makes overdue, and then a reissue.
+pub data Issues { due: List<Stage>, reissue: Stage? }
+
+// It stays frozen even if it's then moved to a later week.
+pub fn Possession.is_frozen(self) -> Bool { @reached == :final }
+
+// Goes by the dates too, so that the freeze doesn't wait for the final notice to be issued.
+pub fn Possession.needs_sign_off(self, change: Change, today: Day) -> Bool {
+  @is_frozen() or today >= Stage.final.due_day(min(@plan.week(), change.plan.week()))
+}
+
+// Why this change can't be made, whoever signs it off.
+pub fn Possession.objection_to(self, change: Change) -> Refusal? {
+  if @is_canceled { return :canceled }
+  if change.revision != @revision + 1 { return :out_of_date }
+  if @revision > 0 and change.plan == @plan and not change.is_canceled { return :unchanged }
+  none
+}
+
+pub fn Possession.apply(edit self, change: Change, today: Day) -> Issues {
+  claim succeeds
+    == ((old self).objection_to(change) is none and not (old self).needs_sign_off(change, today))
+  claim if fails { identical(self, old self) }
+  claim if succeeds {
+    @revision == old @revision + 1 and @plan == change.plan and @is_canceled == change.is_canceled
+  }
+
+  if @objection_to(change) is some(refusal) { fail refusal }
+  if @needs_sign_off(change, today) { fail Refusal.needs_sign_off }
+
+  leaves_its_week = change.is_canceled or change.plan.week() != @plan.week()
+  @revision = change.revision
+  @replan(change.plan, today)
+  if change.is_canceled {
+    @next_stage = none
+    @is_canceled = true
+  }
+
+  // Other changes can wait for the next notice, but after this one, that won't come when expected.
+  due = @take_due(today)
+  reissue = if leaves_its_week and due.is_empty() { @reached } else { none }
+  Issues { due, reissue }
+}
+
+// In a new week, each notice whose day is still to come is issued on that day, even if it has been
+// issued before.
+fn Possession.replan(edit self, plan: Plan, today: Day) {
+  require not @is_canceled
+
+  if plan.week() != @plan.week() {
+    @next_stage =
+      Stage.all.first_where(stage => @awaits(stage) or stage.due_day(plan.week()) > today)
+  }
+
+  @plan = plan
 }

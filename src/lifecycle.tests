@@ -29,3 +29,51 @@ test "notices that are overdue are issued in order" {
   expect possession.take_due(day("2027-05-28")) == [:provisional, :confirmed]
   expect possession.next_due_day() == day("2027-05-29")
 }
+
+// A possession on June 16, whose notices have been issued up to `today`.
+fn june_possession(today: Str) -> Possession {
+  var possession = Possession(june_plan())
+  _ = possession.apply(change_to(possession, june_plan()), day("2027-01-01"))
+  _ = possession.take_due(day(today))
+  possession
+}
+
+fn change_to(possession: Possession, plan: Plan, is_canceled: Bool = false) -> Change {
+  Change { revision: possession.revision + 1, plan, is_canceled, author_id: "ann" }
+}
+
+test "a change within the week waits for the next notice" {
+  var possession = june_possession("2027-05-28")
+  change = change_to(possession, plan_on(day("2027-06-12")))
+  expect possession.apply(change, day("2027-05-28")) == Issues { due: [], reissue: none }
+  expect possession.next_due_day() == day("2027-05-29")
+}
+
+test "a move to a later week is announced, and its notices start again" {
+  var possession = june_possession("2027-05-10")
+  change = change_to(possession, plan_on(day("2027-12-01")))
+  expect possession.apply(change, day("2027-05-10")) == Issues { due: [], reissue: :confirmed }
+  expect possession.take_due(day("2027-09-03")) == []
+  expect possession.take_due(day("2027-09-04")) == [:provisional]
+}
+
+test "a move to an earlier week issues what's then overdue" {
+  var possession = june_possession("2027-04-01")
+  change = change_to(possession, plan_on(day("2027-05-01")))
+  expect possession.apply(change, day("2027-04-01")) == Issues { due: [:confirmed], reissue: none }
+}
+
+test "a cancellation is announced only to those who've had a notice, and ends the notices" {
+  for (today, reissue) in [("2027-03-19", none), ("2027-03-20", some(Stage.provisional))] {
+    var possession = june_possession(today)
+    change = change_to(possession, june_plan(), is_canceled: true)
+    expect possession.apply(change, day(today)) == Issues { due: [], reissue }
+    expect possession.take_due(day("2028-01-01")) == []
+  }
+}
+
+test "the freeze holds even if the final notice is late" {
+  var possession = june_possession("2027-05-28")
+  change = change_to(possession, plan_on(day("2027-12-01")))
+  expect possession.apply(change, day("2027-05-29")) fails :needs_sign_off
+}

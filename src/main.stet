@@ -9,6 +9,7 @@ import server/http
 import server/session
 import server/session_sql
 import ./accounts
+import ./changes
 import ./database
 import ./delivery
 import ./mailer { Mailer }
@@ -21,6 +22,7 @@ fn add_routes(edit router: http.Router<Text>, outgoing: Mailer) {
 
   accounts.add_routes(edit router)
   possessions.add_routes(edit router)
+  changes.add_routes(edit router)
   notices.add_routes(edit router)
   router.background(scheduler.run)
   router.background(() => delivery.run(outgoing))

@@ -27,6 +27,7 @@ data Notice is Json, Row {
   stage: Stage,
   version: Int,
   due_on: Date,
+  change_id: Int?,  // The change that this is the reissue for, if it's one.
   issued_at: Moment,
   status: delivery.Status,
   subject: Text,
@@ -34,17 +35,23 @@ data Notice is Json, Row {
 }
 
 // Adds the next version of one of a possession's notices, and queues its mail.
-pub fn issue(edit tx: Tx, possession_id: Int, possession: Possession, stage: Stage) {
+pub fn issue(
+  edit tx: Tx,
+  possession_id: Int,
+  possession: Possession,
+  stage: Stage,
+  change_id: Int? = none,
+) {
   version = row.required(tx.one<Int>("""
     select coalesce(max(version), 0) + 1 from {access.notices()}
     where possession_id = {possession_id} and stage = {stage}
     """))
 
   due_on = calendar.date_of(stage.due_day(possession.plan.week()))
-  (subject, body) = wording.notice(possession_id, possession, stage, version)
+  (subject, body) = wording.notice(possession_id, possession, stage, version, change_id)
   id = row.required(tx.execute_one<Int>("""
-    insert into {access.notices()} (possession_id, stage, version, due_on, subject, body)
-    values ({possession_id}, {stage}, {version}, {due_on}, {subject}, {body})
+    insert into {access.notices()} (possession_id, stage, version, due_on, change_id, subject, body)
+    values ({possession_id}, {stage}, {version}, {due_on}, {change_id}, {subject}, {body})
     returning id
     """))
 

@@ -9,18 +9,31 @@ import server/row_ids { Id }
 import server/verbs { Verbs }
 import ./access { Possessions }
 import ./calendar { Stage }
-import ./lifecycle { Possession }
+import ./changes
+import ./lifecycle { Change }
 import ./plans { Plan }
 import ./scheduler { Stored }
 
 pub fn add_routes(edit router: http.Router<Text>) {
   router.change("POST /possessions", book)
+  router.change("PUT /possessions/:id", amend)
+  router.change("POST /possessions/:id/cancel", cancel)
   router.read("GET /possessions", list)
   router.read("GET /possessions/:id", show)
 }
 
 data DueDays is Json { provisional: Date, confirmed: Date, final: Date }
-data View is Json { id: Id<Possessions>, plan: Plan, week_starts_on: Date, notices_due_on: DueDays }
+
+data View is Json {
+  id: Id<Possessions>,
+  revision: Int,
+  plan: Plan,
+  is_canceled: Bool,
+  is_frozen: Bool,
+  week_starts_on: Date,
+  notices_due_on: DueDays,
+}
+
 View is row_ids.Searchable { skip plan, notices_due_on }
 
 fn view(stored: Stored) -> View {
@@ -28,7 +41,10 @@ fn view(stored: Stored) -> View {
   week = plan.week()
   View {
     id: Id<Possessions>(stored.id),
+    revision: stored.possession.revision,
     plan,
+    is_canceled: stored.possession.is_canceled,
+    is_frozen: stored.possession.is_frozen(),
     week_starts_on: calendar.date_of(week),
     notices_due_on: DueDays {
       provisional: calendar.date_of(Stage.provisional.due_day(week)),
@@ -38,8 +54,40 @@ fn view(stored: Stored) -> View {
   }
 }
 
-fn book(_: SignedIn<Text>, edit tx: Tx, plan: Plan) -> Created<View> {
-  Created(view(scheduler.add(edit tx, Possession(plan))))
+fn book(planner: SignedIn<Text>, edit tx: Tx, plan: Plan) -> Created<View> {
+  change = Change { revision: 1, plan, is_canceled: false, author_id: planner.id }
+  Created(view(changes.submit(edit tx, none, change)))
+}
+
+// The revision that the planner was looking at, so that they can't undo a change they haven't seen.
+type Seen = Int where 1 <= it <= 1_000_000_000
+
+data Amendment is Json { revision: Seen, plan: Plan }
+
+fn amend(planner: SignedIn<Text>, edit tx: Tx, id: Int, wanted: Amendment) -> View {
+  stored = error.found(tx.find_for_update<Stored>(access.possessions(), id))
+  change = Change {
+    revision: wanted.revision + 1,
+    plan: wanted.plan,
+    is_canceled: false,
+    author_id: planner.id,
+  }
+
+  view(changes.submit(edit tx, stored, change))
+}
+
+data Cancellation is Json { revision: Seen }
+
+fn cancel(planner: SignedIn<Text>, edit tx: Tx, id: Int, wanted: Cancellation) -> View {
+  stored = error.found(tx.find_for_update<Stored>(access.possessions(), id))
+  change = Change {
+    revision: wanted.revision + 1,
+    plan: stored.possession.plan,
+    is_canceled: true,
+    author_id: planner.id,
+  }
+
+  view(changes.submit(edit tx, stored, change))
 }
 
 fn list(_: SignedIn<Text>, paging: owned.Wanted<100>) -> Page<View> {

@@ -73,6 +73,14 @@ pub fn book(planner: TestClient, day: Str) -> Int {
   booked.int_at("id")
 }
 
+pub fn amend(planner: TestClient, id: Int, revision: Int, plan: Str) -> Reply {
+  planner.put("/possessions/{id}", "\{\"revision\":{revision},\"plan\":{plan}}")
+}
+
+pub fn cancel(planner: TestClient, id: Int, revision: Int) -> Reply {
+  planner.post("/possessions/{id}/cancel", json.object().put("revision", revision).finish())
+}
+
 pub fn skip_to(moment: Str) {
   move_clock((time.parse(moment) else panic("not a time")) - Moment.from_ms(checkpoint().at))
 }

@@ -5,7 +5,7 @@ import server/jobs_sql
 import server/row
 import ./access
 import ./calendar { Day }
-import ./lifecycle { Possession }
+import ./lifecycle { Change, Possession }
 import ./notices
 
 pub data Stored is Row { id: Int, possession: Possession, next_due_at: Moment? }
@@ -28,10 +28,31 @@ pub fn add(edit tx: Tx, possession: Possession) -> Stored {
 
 // The notices are saved in the same transaction as the record that they've been issued, so running
 // this again issues nothing twice.
-fn issue_due(edit tx: Tx, stored: Stored, day: Day) {
-  var possession = stored.possession
+fn issue_due(edit tx: Tx, stored: Stored, day: Day) -> Stored {
+  var possession = copy stored.possession
   for stage in possession.take_due(day) { notices.issue(edit tx, stored.id, possession, stage) }
-  tx.save(access.possessions(), stored, Stored(stored.id, possession))
+  save(edit tx, stored, possession)
+}
+
+// Saves a change together with the notices that it sets off, or fails with a `lifecycle.Refusal`.
+pub fn apply(edit tx: Tx, found: Stored, change_id: Int, change: Change, day: Day) -> Stored {
+  // A notice that fell due a moment ago goes first, and shows the plan as it was.
+  stored = if found.possession.revision > 0 { issue_due(edit tx, found, day) } else { found }
+
+  var possession = copy stored.possession
+  issues = possession.apply(change, day)
+  for stage in issues.due { notices.issue(edit tx, stored.id, possession, stage) }
+  if issues.reissue is some(stage) {
+    notices.issue(edit tx, stored.id, possession, stage, change_id)
+  }
+
+  save(edit tx, stored, possession)
+}
+
+fn save(edit tx: Tx, before: Stored, possession: Possession) -> Stored {
+  after = Stored(before.id, possession)
+  tx.save(access.possessions(), before, after)
+  after
 }
 
 // Runs until the server stops.
@@ -43,5 +64,5 @@ fn wake(_: Text, edit tx: Tx, id: Str) {
   stored =
     row.required(tx.one<Stored>("select * from {access.possessions()} where id = {id}::int8"))
   day = today(edit tx)
-  issue_due(edit tx, stored, day)
+  _ = issue_due(edit tx, stored, day)
 }

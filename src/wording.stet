@@ -8,9 +8,12 @@ pub fn notice(
   possession: Possession,
   stage: Stage,
   version: Int,
+  change_id: Int?,
 ) -> (Text, Text) {
   plan = possession.plan
-  heading = "Possession {possession_id}: {stage.name} notice, version {version}"
+  warning = if possession.is_canceled { "CANCELED " } else { "" }
+  cause = if change_id is some(id) { " It announces change {id}." } else { "" }
+  heading = "{warning}Possession {possession_id}: {stage.name} notice, version {version}"
   body = """
     {heading}
 
@@ -20,7 +23,7 @@ pub fn notice(
     Ends:         {calendar.local_text(plan.ends_at)}
     Railway week: from Saturday {calendar.date_of(plan.week())}
 
-    This replaces every earlier notice of this possession.
+    This replaces every earlier notice of this possession.{cause}
     """
 
   ("{heading} ({plan.line})", body + "\n")
