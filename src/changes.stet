@@ -29,7 +29,7 @@ pub fn submit(edit tx: Tx, found: Stored?, change: Change) -> Stored {
   today = scheduler.today(edit tx)
   stored = found else scheduler.add(edit tx, Possession(change.plan))
   record = add_record(edit tx, stored.id, change)
-  scheduler.apply(edit tx, stored, record.id.value, change, today) catch Refusal(refusal) {
+  scheduler.apply(edit tx, stored, record.id.value, change, none, today) catch Refusal(refusal) {
     fail explain(refusal)
   }
 }
@@ -53,6 +53,7 @@ fn explain(refusal: Refusal) -> error.Error {
     :out_of_date =>
       error.conflict("That isn't the possession's latest revision.", code: "out_of_date")
     :unchanged => error.conflict("That's the plan that it already has.", code: "unchanged")
+    :own_change => error.forbidden("You can't sign off your own change.", code: "own_change")
     :needs_sign_off =>
       error.forbidden("A second planner has to sign this off.", code: "needs_sign_off")
   }

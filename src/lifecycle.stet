@@ -88,7 +88,7 @@ pub data Change { revision: Size, plan: Plan, is_canceled: Bool, author_id: Text
 pub Change is Json
 pub Change is Row
 
-pub type Refusal = canceled | out_of_date | unchanged | needs_sign_off
+pub type Refusal = canceled | out_of_date | unchanged | needs_sign_off | own_change
 
 // The notices that a change sets off: those that it makes overdue, and then a reissue.
 pub data Issues { due: List<Stage>, reissue: Stage? }
@@ -109,16 +109,55 @@ pub fn Possession.objection_to(self, change: Change) -> Refusal? {
   none
 }
 
-pub fn Possession.apply(edit self, change: Change, today: Day) -> Issues {
-  claim succeeds
-    == ((old self).objection_to(change) is none and not (old self).needs_sign_off(change, today))
-  claim if fails { identical(self, old self) }
+// Makes a change, which the planner whose id is `signer` has signed off, if there's one.
+pub fn Possession.apply(edit self, change: Change, signer: Str?, today: Day) -> Issues {
+  spec was = old self
+  spec week = change.plan.week()
+  spec is_after_freeze = was.is_frozen()
+    or today >= Stage.final.due_day(was.plan.week())
+    or today >= Stage.final.due_day(week)
+
+  // No change after the freeze is made unless someone other than its author has signed it off.
+  claim if succeeds and is_after_freeze { signer is some(id) and id != change.author_id }
+
+  // No other change is held up, and one that's refused leaves no trace.
+  claim if was.objection_to(change) is none and signer != change.author_id {
+    succeeds or (is_after_freeze and signer is none)
+  }
+
+  claim if fails { identical(self, was) }
+
   claim if succeeds {
-    @revision == old @revision + 1 and @plan == change.plan and @is_canceled == change.is_canceled
+    @revision == was.revision + 1 and @plan == change.plan and @is_canceled == change.is_canceled
+  }
+
+  // A signed-off change is followed by one final notice, and no change ends a freeze.
+  claim if succeeds and signer is not none {
+    result.reissue == :final and not result.due.has(:final)
+  }
+
+  claim if succeeds { @is_frozen() == (was.is_frozen() or signer is not none) }
+
+  // A change brings no notice forward, and makes none be forgotten.
+  claim if succeeds {
+    every stage in result.due { stage.due_day(week) <= today }
+  }
+
+  claim if succeeds { is_in_order(result.due) }
+  claim if succeeds and not change.is_canceled {
+    every stage: Stage {
+      if stage.due_day(week) > today {
+        @awaits(stage) == (was.awaits(stage) or week != was.plan.week())
+      } else {
+        not @awaits(stage)
+          and (not was.awaits(stage) or result.due.has(stage) or result.reissue == stage)
+      }
+    }
   }
 
   if @objection_to(change) is some(refusal) { fail refusal }
-  if @needs_sign_off(change, today) { fail Refusal.needs_sign_off }
+  if signer == change.author_id { fail Refusal.own_change }
+  if signer is none and @needs_sign_off(change, today) { fail Refusal.needs_sign_off }
 
   leaves_its_week = change.is_canceled or change.plan.week() != @plan.week()
   @revision = change.revision
@@ -128,8 +167,15 @@ pub fn Possession.apply(edit self, change: Change, today: Day) -> Issues {
     @is_canceled = true
   }
 
-  // Other changes can wait for the next notice, but after this one, that won't come when expected.
   due = @take_due(today)
+  if signer is not none {
+    // If the final notice has only now fallen due, the reissue stands for it too.
+    @note_issued(:final)
+    return Issues { due: due.filter(stage => stage != :final), reissue: :final }
+  }
+
+  // Most changes can wait for the next notice. But if readers are expecting one that won't come,
+  // they're told now.
   reissue = if leaves_its_week and due.is_empty() { @reached } else { none }
   Issues { due, reissue }
 }

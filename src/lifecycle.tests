@@ -33,7 +33,7 @@ test "notices that are overdue are issued in order" {
 // A possession on June 16, whose notices have been issued up to `today`.
 fn june_possession(today: Str) -> Possession {
   var possession = Possession(june_plan())
-  _ = possession.apply(change_to(possession, june_plan()), day("2027-01-01"))
+  _ = possession.apply(change_to(possession, june_plan()), none, day("2027-01-01"))
   _ = possession.take_due(day(today))
   possession
 }
@@ -45,14 +45,15 @@ fn change_to(possession: Possession, plan: Plan, is_canceled: Bool = false) -> C
 test "a change within the week waits for the next notice" {
   var possession = june_possession("2027-05-28")
   change = change_to(possession, plan_on(day("2027-06-12")))
-  expect possession.apply(change, day("2027-05-28")) == Issues { due: [], reissue: none }
+  expect possession.apply(change, none, day("2027-05-28")) == Issues { due: [], reissue: none }
   expect possession.next_due_day() == day("2027-05-29")
 }
 
 test "a move to a later week is announced, and its notices start again" {
   var possession = june_possession("2027-05-10")
   change = change_to(possession, plan_on(day("2027-12-01")))
-  expect possession.apply(change, day("2027-05-10")) == Issues { due: [], reissue: :confirmed }
+  expect possession.apply(change, none, day("2027-05-10"))
+    == Issues { due: [], reissue: :confirmed }
   expect possession.take_due(day("2027-09-03")) == []
   expect possession.take_due(day("2027-09-04")) == [:provisional]
 }
@@ -60,14 +61,15 @@ test "a move to a later week is announced, and its notices start again" {
 test "a move to an earlier week issues what's then overdue" {
   var possession = june_possession("2027-04-01")
   change = change_to(possession, plan_on(day("2027-05-01")))
-  expect possession.apply(change, day("2027-04-01")) == Issues { due: [:confirmed], reissue: none }
+  expect possession.apply(change, none, day("2027-04-01"))
+    == Issues { due: [:confirmed], reissue: none }
 }
 
 test "a cancellation is announced only to those who've had a notice, and ends the notices" {
   for (today, reissue) in [("2027-03-19", none), ("2027-03-20", some(Stage.provisional))] {
     var possession = june_possession(today)
     change = change_to(possession, june_plan(), is_canceled: true)
-    expect possession.apply(change, day(today)) == Issues { due: [], reissue }
+    expect possession.apply(change, none, day(today)) == Issues { due: [], reissue }
     expect possession.take_due(day("2028-01-01")) == []
   }
 }
@@ -75,5 +77,30 @@ test "a cancellation is announced only to those who've had a notice, and ends th
 test "the freeze holds even if the final notice is late" {
   var possession = june_possession("2027-05-28")
   change = change_to(possession, plan_on(day("2027-12-01")))
-  expect possession.apply(change, day("2027-05-29")) fails :needs_sign_off
+  expect possession.apply(change, none, day("2027-05-29")) fails :needs_sign_off
+}
+
+test "after the freeze, only a second planner's sign-off lets a change through" {
+  var possession = june_possession("2027-05-29")
+  (change, today) = (change_to(possession, june_plan("Down Main")), day("2027-05-29"))
+  expect possession.apply(change, none, today) fails :needs_sign_off
+  expect possession.apply(change, "ann", today) fails :own_change
+  expect possession.apply(change, "bo", today) == Issues { due: [], reissue: :final }
+  expect possession.apply(change, "bo", today) fails :out_of_date
+}
+
+test "a move into a frozen week needs a sign-off, and gets one final notice" {
+  var possession = june_possession("2027-04-01")
+  (change, today) = (change_to(possession, plan_on(day("2027-04-07"))), day("2027-04-01"))
+  expect possession.apply(change, none, today) fails :needs_sign_off
+  expect possession.apply(change, "bo", today) == Issues { due: [:confirmed], reissue: :final }
+  expect possession.next_due_day() is none
+}
+
+test "a frozen possession stays frozen when it's put off, and has its notices again" {
+  var possession = june_possession("2027-05-29")
+  today = day("2027-05-29")
+  _ = possession.apply(change_to(possession, plan_on(day("2027-12-01"))), "bo", today)
+  expect possession.needs_sign_off(change_to(possession, plan_on(day("2027-12-02"))), today)
+  expect possession.take_due(day("2027-11-13")) == [:provisional, :confirmed, :final]
 }

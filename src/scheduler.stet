@@ -35,12 +35,19 @@ fn issue_due(edit tx: Tx, stored: Stored, day: Day) -> Stored {
 }
 
 // Saves a change together with the notices that it sets off, or fails with a `lifecycle.Refusal`.
-pub fn apply(edit tx: Tx, found: Stored, change_id: Int, change: Change, day: Day) -> Stored {
+pub fn apply(
+  edit tx: Tx,
+  found: Stored,
+  change_id: Int,
+  change: Change,
+  signer: Str?,
+  day: Day,
+) -> Stored {
   // A notice that fell due a moment ago goes first, and shows the plan as it was.
   stored = if found.possession.revision > 0 { issue_due(edit tx, found, day) } else { found }
 
   var possession = copy stored.possession
-  issues = possession.apply(change, day)
+  issues = possession.apply(change, signer, day)
   for stage in issues.due { notices.issue(edit tx, stored.id, possession, stage) }
   if issues.reissue is some(stage) {
     notices.issue(edit tx, stored.id, possession, stage, change_id)
