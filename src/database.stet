@@ -41,7 +41,8 @@ pub Migrations is db.Schema {
       """
         create table change (
           id bigserial primary key,
-          possession_id bigint not null references possession,
+          possession_id bigint references possession,
+          status text not null,
           revision bigint not null,
           line text not null,
           from_mileage text not null,
@@ -50,8 +51,12 @@ pub Migrations is db.Schema {
           ends_at timestamptz not null,
           is_canceled boolean not null,
           author_id text not null references st_member,
-          proposed_at timestamptz not null default now());
-        create index change_by_possession on change (possession_id, id)
+          proposed_at timestamptz not null default now(),
+          decided_by text references st_member,
+          decided_at timestamptz);
+        create index change_by_possession on change (possession_id, id);
+        create index change_by_status on change (status, id);
+        create unique index one_change_pending on change (possession_id) where status = 'pending'
         """,
     ),
     db.step(

@@ -54,9 +54,29 @@ fn view(stored: Stored) -> View {
   }
 }
 
-fn book(planner: SignedIn<Text>, edit tx: Tx, plan: Plan) -> Created<View> {
+// The possession as it's been saved, or with 202, a change that's waiting for a sign-off.
+type Answer = booked(View) | changed(View) | pending(changes.Record)
+
+Answer is http.Reply {
+  fn respond(take self) -> http.Response {
+    match self {
+      :booked(shown) => http.json(201, json.encode(shown))
+      :changed(shown) => http.json(200, json.encode(shown))
+      :pending(record) => http.json(202, json.encode(record))
+    }
+  }
+}
+
+fn submit(edit tx: Tx, found: Stored?, change: Change) -> Answer {
+  match changes.submit(edit tx, found, change) {
+    :saved(stored) => if found is none { :booked(view(stored)) } else { :changed(view(stored)) }
+    :pending(record) => :pending(record)
+  }
+}
+
+fn book(planner: SignedIn<Text>, edit tx: Tx, plan: Plan) -> Answer {
   change = Change { revision: 1, plan, is_canceled: false, author_id: planner.id }
-  Created(view(changes.submit(edit tx, none, change)))
+  submit(edit tx, none, change)
 }
 
 // The revision that the planner was looking at, so that they can't undo a change they haven't seen.
@@ -64,7 +84,7 @@ type Seen = Int where 1 <= it <= 1_000_000_000
 
 data Amendment is Json { revision: Seen, plan: Plan }
 
-fn amend(planner: SignedIn<Text>, edit tx: Tx, id: Int, wanted: Amendment) -> View {
+fn amend(planner: SignedIn<Text>, edit tx: Tx, id: Int, wanted: Amendment) -> Answer {
   stored = error.found(tx.find_for_update<Stored>(access.possessions(), id))
   change = Change {
     revision: wanted.revision + 1,
@@ -73,12 +93,12 @@ fn amend(planner: SignedIn<Text>, edit tx: Tx, id: Int, wanted: Amendment) -> Vi
     author_id: planner.id,
   }
 
-  view(changes.submit(edit tx, stored, change))
+  submit(edit tx, stored, change)
 }
 
 data Cancellation is Json { revision: Seen }
 
-fn cancel(planner: SignedIn<Text>, edit tx: Tx, id: Int, wanted: Cancellation) -> View {
+fn cancel(planner: SignedIn<Text>, edit tx: Tx, id: Int, wanted: Cancellation) -> Answer {
   stored = error.found(tx.find_for_update<Stored>(access.possessions(), id))
   change = Change {
     revision: wanted.revision + 1,
@@ -87,7 +107,7 @@ fn cancel(planner: SignedIn<Text>, edit tx: Tx, id: Int, wanted: Cancellation) -
     author_id: planner.id,
   }
 
-  view(changes.submit(edit tx, stored, change))
+  submit(edit tx, stored, change)
 }
 
 fn list(_: SignedIn<Text>, paging: owned.Wanted<100>) -> Page<View> {

@@ -81,6 +81,10 @@ pub fn cancel(planner: TestClient, id: Int, revision: Int) -> Reply {
   planner.post("/possessions/{id}/cancel", json.object().put("revision", revision).finish())
 }
 
+pub fn sign_off(planner: TestClient, change_id: Int) -> Reply {
+  planner.post("/changes/{change_id}/sign-off", "")
+}
+
 pub fn skip_to(moment: Str) {
   move_clock((time.parse(moment) else panic("not a time")) - Moment.from_ms(checkpoint().at))
 }
