@@ -1,5 +1,6 @@
 // The tables, and the rules that Postgres itself enforces on them.
 import server/db
+import server/db_rules
 import server/idempotency_sql
 import server/jobs_sql
 import server/members_sql
@@ -53,9 +54,13 @@ pub Migrations is db.Schema {
           author_id text not null references st_member,
           proposed_at timestamptz not null default now(),
           decided_by text references st_member,
-          decided_at timestamptz);
+          decided_at timestamptz,
+          constraint signer_is_not_author
+            check (status <> 'signed_off' or (decided_by is not null and decided_by <> author_id)));
         create index change_by_possession on change (possession_id, id);
         create index change_by_status on change (status, id);
+        create unique index revision_is_made_once on change (possession_id, revision)
+          where status in ('saved', 'signed_off');
         create unique index one_change_pending on change (possession_id) where status = 'pending'
         """,
     ),
@@ -78,6 +83,43 @@ pub Migrations is db.Schema {
           constraint version_is_issued_once unique (possession_id, stage, version));
         create index notice_by_status on notice (status, id)
         """,
+    ),
+
+    // lifecycle.stet proves what a change may do. These rules check what the code around it saves.
+    db_rules.always(
+      "possession_is_as_last_changed",
+      "possession",
+      """
+        exists (
+          select 1 from change
+          where change.possession_id = possession.id and change.revision = possession.revision
+            and change.status in ('saved', 'signed_off')
+            and change.line = possession.line and change.is_canceled = possession.is_canceled
+            and change.from_mileage = possession.from_mileage
+            and change.to_mileage = possession.to_mileage
+            and change.starts_at = possession.starts_at and change.ends_at = possession.ends_at)
+        """,
+    ),
+    db_rules.on_update(
+      "frozen_change_is_signed_off",
+      "possession",
+      """
+        new.revision = old.revision or new.reached is distinct from 'final' or exists (
+          select 1 from change
+          where change.possession_id = new.id and change.revision = new.revision
+            and change.status = 'signed_off')
+        """,
+    ),
+    db_rules.on_update(
+      "freeze_is_for_good",
+      "possession",
+      "old.reached is distinct from 'final' or new.reached = 'final'",
+    ),
+    db_rules.on_update("decision_is_final", "change", "old.status = 'pending'"),
+    db_rules.always(
+      "signed_off_change_is_reissued",
+      "change",
+      "status <> 'signed_off' or exists (select 1 from notice where notice.change_id = change.id)",
     ),
   ]
 }
