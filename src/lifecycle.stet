@@ -120,10 +120,13 @@ pub fn Possession.apply(edit self, change: Change, signer: Str?, today: Day) -> 
   // No change after the freeze is made unless someone other than its author has signed it off.
   claim if succeeds and is_after_freeze { signer is some(id) and id != change.author_id }
 
-  // No other change is held up, and one that's refused leaves no trace.
-  claim if was.objection_to(change) is none and signer != change.author_id {
-    succeeds or (is_after_freeze and signer is none)
-  }
+  // Any other real change to a live possession's latest revision is made. The rest leave no trace.
+  claim succeeds
+    == (not was.is_canceled
+      and change.revision == was.revision + 1
+      and (was.revision == 0 or change.is_canceled or change.plan != was.plan)
+      and signer != change.author_id
+      and (signer is not none or not is_after_freeze))
 
   claim if fails { identical(self, was) }
 
@@ -137,6 +140,13 @@ pub fn Possession.apply(edit self, change: Change, signer: Str?, today: Day) -> 
   }
 
   claim if succeeds { @is_frozen() == (was.is_frozen() or signer is not none) }
+
+  // Readers are never left expecting a possession in a week that it has left.
+  claim if succeeds
+      and was.reached is not none
+      and (change.is_canceled or week != was.plan.week()) {
+    result.reissue is not none or not result.due.is_empty()
+  }
 
   // A change brings no notice forward, and makes none be forgotten.
   claim if succeeds {
