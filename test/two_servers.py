@@ -1,0 +1,151 @@
+#!/usr/bin/env python3
+"""Runs two copies of the built server on one database, beside a mail relay of its own.
+
+Planners book and sign off through both at once, and every notice has to reach the relay once.
+"""
+import email
+import email.policy
+import json
+import os
+import socketserver
+import subprocess
+import threading
+import time
+import urllib.error
+import urllib.request
+from concurrent.futures import ThreadPoolExecutor
+from datetime import date, timedelta
+
+BOOKINGS = 200
+LATE_BOOKINGS = 20
+PASSWORD = "a password for this script"
+PORTS = [int(os.environ["PORT"]), int(os.environ["PORT"]) + 1]
+inbox = []
+
+
+class Relay(socketserver.StreamRequestHandler):
+    def handle(self):
+        self.wfile.write(b"220 relay\r\n")
+        for command in self.rfile:
+            if command.startswith(b"QUIT"):
+                return
+            if command.startswith(b"DATA"):
+                self.wfile.write(b"354 go on\r\n")
+                self.read_mail()
+            self.wfile.write(b"250 ok\r\n")
+
+    def read_mail(self):
+        lines = []
+        for line in self.rfile:
+            if line == b".\r\n":
+                inbox.append(email.message_from_bytes(b"".join(lines), policy=email.policy.default))
+                return
+            lines.append(line.removeprefix(b"."))
+
+
+def mails_to(address):
+    return [mail for mail in inbox if mail["to"] == address]
+
+
+def wait_until(condition):
+    deadline = time.monotonic() + 60
+    while not condition():
+        assert time.monotonic() < deadline, "timed out"
+        time.sleep(0.1)
+
+
+def call(method, path, body=None, token=None, server=0):
+    headers = {"content-type": "application/json"}
+    if token:
+        headers["authorization"] = f"Bearer {token}"
+    data = None if body is None else json.dumps(body).encode()
+    url = f"http://127.0.0.1:{PORTS[server % 2]}{path}"
+    try:
+        reply = urllib.request.urlopen(urllib.request.Request(url, data, headers, method=method))
+    except urllib.error.HTTPError as refusal:
+        reply = refusal
+    text = reply.read()
+    return reply.status, json.loads(text) if text.startswith(b"{") else None
+
+
+def is_up(server):
+    try:
+        return call("GET", "/healthz", server=server)[0] == 200
+    except OSError:
+        return False
+
+
+def log_in(name):
+    return call("POST", "/login", {"name": name, "password": PASSWORD})[1]["token"]
+
+
+def plan(days_ahead, line):
+    day = date.today() + timedelta(days=days_ahead)
+    return {
+        "line": line,
+        "from_mileage": "0m 00ch",
+        "to_mileage": "9999m 79ch",
+        "starts_at": f"{day}T01:00:00Z",
+        "ends_at": f"{day}T05:00:00Z",
+    }
+
+
+def check():
+    wait_until(lambda: is_up(0) and is_up(1))
+    admin = log_in("admin@example.com")
+    assert call("POST", "/planners", {"name": "ann@example.com"}, admin)[0] == 204
+    wait_until(lambda: mails_to("ann@example.com"))
+    code = mails_to("ann@example.com")[0].get_content().split()[0]
+    assert call("POST", "/password", {"code": code, "password": PASSWORD})[0] == 204
+    ann = log_in("ann@example.com")
+
+    # Nine weeks ahead, only the provisional notice is due. Each line has the largest name allowed.
+    longest = "\N{STEAM LOCOMOTIVE}" * 200
+
+    def book(n):
+        return call("POST", "/possessions", plan(63, longest), ann, n)[0]
+
+    with ThreadPoolExecutor(8) as pool:
+        statuses = list(pool.map(book, range(BOOKINGS)))
+        assert statuses == [201] * BOOKINGS, statuses
+        for _ in range(LATE_BOOKINGS):
+            status, change = call("POST", "/possessions", plan(1, "Up Main"), ann)
+            assert status == 202
+            path = f"/changes/{change['id']}/sign-off"
+            statuses = sorted(pool.map(lambda n: call("POST", path, None, admin, n)[0], range(4)))
+            assert statuses == [200, 409, 409, 409], statuses
+
+    assert call("POST", "/possessions", plan(63, longest + "x"), ann)[0] == 400
+    assert call("POST", "/possessions", plan(63, "x" * 70_000), ann)[0] == 413
+    assert len(call("GET", "/notices", None, ann)[1]["items"]) == 100
+
+    def has(status):
+        return call("GET", f"/notices?status={status}", None, ann)[1]["items"]
+
+    wait_until(lambda: not has("queued") and not has("sending"))
+    notices = mails_to("operations@example.com")
+    subjects = {mail["subject"] for mail in notices}
+    assert len(notices) == len(subjects) == BOOKINGS + 3 * LATE_BOOKINGS, len(notices)
+    assert sum(longest in mail.get_content() for mail in notices) == BOOKINGS
+
+
+socketserver.ThreadingTCPServer.request_queue_size = 64
+relay = socketserver.ThreadingTCPServer(("127.0.0.1", 0), Relay)
+relay.daemon_threads = True
+threading.Thread(target=relay.serve_forever, daemon=True).start()
+settings = os.environ | {
+    "ADMIN_EMAIL": "admin@example.com",
+    "ADMIN_PASSWORD": PASSWORD,
+    "SMTP": f"127.0.0.1:{relay.server_address[1]}",
+    "MAIL_FROM": "planning@example.com",
+    "NOTICES_TO": "operations@example.com",
+}
+servers = [
+    subprocess.Popen([os.environ["PROGRAM"]], env=settings | {"PORT": str(port)}) for port in PORTS
+]
+try:
+    check()
+finally:
+    for server in servers:
+        server.terminate()
+        server.wait()
