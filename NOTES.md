@@ -14,3 +14,18 @@
 4. No change after the freeze is saved without a sign-off by someone other than its author.
 5. Every signed-off change is followed by one reissue.
 6. Each version of a notice is published once, even if its job is retried.
+
+## Other rules
+- A possession that runs into a second week belongs to the one that it starts in.
+- Notices that are overdue, after a late booking or an outage, go out at once and in order. They keep their own due dates.
+- Before the freeze, a change within the same week waits for the next notice. A cancellation or a move to another week reissues the furthest notice that has gone out, unless the move makes a notice overdue, which then goes instead.
+- After a move to another week, each notice whose new due day is still to come goes out on that day, as a new version if it has gone before.
+- A frozen possession stays frozen, however far it's put off.
+- If a signed-off change is what makes the final notice due, as with a late booking, one final notice serves as both that and the reissue.
+- A possession has at most one pending change, and takes no other until that's decided. A pending change doesn't expire, even if its author is disabled.
+- A cancellation is final, and an amendment that changes nothing is refused.
+- Possessions may overlap, and may be in the past, though a past one needs a sign-off.
+- A line's name has up to 200 characters. Mileages run from 0m 00ch to 9999m 79ch, with the lower one first, and times from 1970 to 9998.
+- While the relay is down or puts a notice off, it's tried again without limit, and that possession's later notices wait behind it.
+- A notice can't be resent once a later one has been issued for its possession.
+- Every planner can see and change every possession. An admin is a planner too, and is trusted to invite each person only once.
