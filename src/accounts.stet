@@ -1,6 +1,7 @@
 // Planners' accounts and sessions. Each planner chooses their own password, with a code that's
 // mailed to them. Nobody else can set it, since they could then sign off their own changes in that
 // name.
+import backoff
 import json { Json }
 import server/account
 import server/auth
@@ -20,8 +21,15 @@ const accounts: members_sql.Accounts = members_sql.Accounts {
 // An admin is a planner who also manages the accounts. Every other planner has role 0.
 pub const admin_role = 1
 
+// This runs at every start, so it waits out a lost connection to the database. It's safe to repeat,
+// since each name is only ever added once.
 pub fn add_first_admin() {
-  members.add_admin_from_env("ADMIN_EMAIL", "ADMIN_PASSWORD", accounts, admin_role)
+  backoff.retry(
+    () => members.add_admin_from_env("ADMIN_EMAIL", "ADMIN_PASSWORD", accounts, admin_role),
+    should_retry: e => e.retry_advice() is :retry | :outcome_unknown,
+    max_attempts: 100,
+    max_delay: 10s,
+  )
 }
 
 pub fn identify(request: http.SignInRequest) -> auth.SignIn<Text> {

@@ -86,3 +86,20 @@ test "whatever fails, a notice is issued once, never mailed twice, and never los
     }
   })
 }
+
+test "the server starts, and sends its notice, even if it loses the database as it starts" {
+  with_server(() => {
+    since = checkpoint()
+    _ = book(log_in("admin"), "2027-06-16")
+    skip_to("2027-03-19T23:59:59Z")
+
+    // A power failure, and then every connection is reset, twice.
+    simulate(
+      replay: "random_fault(step, 1), random_fault(step, 3), random_fault(step, 13), random_fault(step, 16), random_fault(step, 18), order(4067825824), dice(748521)",
+      () => wait(3s),
+    )
+
+    expect becomes_true(30m, () => statuses() == ["sent"])
+    expect mailed(since).size == 1
+  })
+}
