@@ -1,5 +1,5 @@
 import server/scenarios {
-  Checkpoint, becomes_true, checkpoint, consistently, kill, set_peer, start, wait,
+  Checkpoint, becomes_true, checkpoint, consistently, kill, listen_at, set_peer, start, wait, write,
 }
 import ./scenes { book, column, log_in, mailed, skip_to, with_server }
 
@@ -101,5 +101,31 @@ test "the server starts, and sends its notice, even if it loses the database as 
 
     expect becomes_true(30m, () => statuses() == ["sent"])
     expect mailed(since).size == 1
+  })
+}
+
+// Plays the relay on one connection, until it has a whole mail, and answers that with `last_reply`.
+fn take_mail(connection: Str, last_reply: Str) {
+  var heard = write(connection, "220 relay\r\n", 15m)[0].body
+  for reply in ["250 hello", "250 sender", "250 recipient", "354 go on"] {
+    heard = write(connection, "{reply}\r\n", 5s)[0].body
+  }
+
+  expect heard.ends_with("\r\n.\r\n") and statuses() == ["sending"]
+  _ = write(connection, "{last_reply}\r\n", 1s)
+}
+
+test "a notice that the relay puts off after reading all of it is tried again" {
+  with_server(() => {
+    kill()
+    listen_at("first", 2525)
+    start(["SMTP=127.0.0.1:2525"])
+    _ = book(log_in("admin"), soon)
+    take_mail("first", "451 try later")
+    expect becomes_true(5s, () => statuses() == ["queued"])
+
+    listen_at("second", 2525)
+    take_mail("second", "250 taken")
+    expect becomes_true(5s, () => statuses() == ["sent"])
   })
 }
