@@ -1,12 +1,5 @@
 # Notes
 
-## Open questions
-- **What are the lead times?** The spec says that they're fixed, and gives none. They're 12 weeks for the provisional notice, 6 for the confirmed one and 2 for the final one.
-- **When is the freeze?** It's taken to begin with the final notice's due day, at midnight. Days are counted in UK time (Europe/London).
-- **Is a late booking a change?** It's taken to be one. A booking, or a move, into a week whose freeze has begun needs a sign-off, or a planner could get round the rule by booking afresh.
-- **Who may sign off?** The spec says "a second planner", and also speaks of signer accounts. There's no separate role: any planner but the author may.
-- **If nobody can tell whether the mail relay took a notice, should it be sent again?** The spec says that a notice is published once, so it isn't. It's marked `unconfirmed` for a planner to settle, so somebody has to watch for those.
-
 ## What must always hold
 1. A date's railway week starts on the Saturday on or before it.
 2. A notice is due exactly its lead time in weeks before the possession's week. It goes out on that day, and not before.
@@ -16,6 +9,11 @@
 6. Each version of a notice is published once, even if its job is retried.
 
 ## Other rules
+- The lead times are 12 weeks for the provisional notice, 6 for the confirmed one and 2 for the final one.
+- The freeze begins with the final notice's due day, at midnight. Days are counted in UK time (Europe/London).
+- A booking, or a move, into a week whose freeze has begun needs a sign-off.
+- Any planner but a change's author may sign it off. There's no separate role for signers.
+- If nobody can tell whether the relay took a notice, it's `unconfirmed`, and waits for a planner to resend or dismiss it.
 - A possession that runs into a second week belongs to the one that it starts in.
 - Notices that are overdue, after a late booking or an outage, go out at once and in order. They keep their own due dates.
 - Before the freeze, a change within the same week waits for the next notice. A cancellation or a move to another week reissues the furthest notice that has gone out, unless the move makes a notice overdue, which then goes instead.
