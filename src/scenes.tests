@@ -11,19 +11,35 @@ import server/scenarios {
 import server/test_db
 import ./database
 import ./main
+import ./relay
 
 pub const password: Str = "a password for tests"
 
-pub fn with_server(scene: fn()) {
-  settings = [
+fn settings_with(smtp: Str) -> List<Text> {
+  [
     "ADMIN_EMAIL=admin@example.com",
     "ADMIN_PASSWORD={password}",
-    "SMTP={mail_relay_address("smtp")}",
+    "SMTP={smtp}",
     "MAIL_FROM=planning@example.com",
     "NOTICES_TO=operations@example.com",
   ]
+}
 
+pub fn with_server(scene: fn()) {
+  settings = settings_with(mail_relay_address("smtp"))
   test_db.run(main.main, database.Migrations.steps, settings: settings.map(it => it[..]), scene)
+}
+
+// The same, but the server logs in to the relay in relay.tests.
+pub fn with_own_relay(scene: fn()) {
+  settings = settings_with(relay.address) + ["SMTP_LOGIN=planning:secret@127.0.0.1"]
+  test_db.run(
+    main.main,
+    database.Migrations.steps,
+    settings: settings.map(it => it[..]),
+    beside: relay.serve,
+    scene,
+  )
 }
 
 pub fn try_login(name: Str, typed: Str = password) -> Reply {
