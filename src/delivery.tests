@@ -1,6 +1,8 @@
 import server/scenarios {
-  Checkpoint, becomes_true, checkpoint, consistently, kill, listen_at, set_peer, start, wait, write,
+  Checkpoint, becomes_true, checkpoint, consistently, kill, listen_at, send_sigterm, set_peer,
+  start, wait, write,
 }
+import server/test_db
 import ./scenes { book, column, log_in, mailed, skip_to, with_server }
 
 with scenarios
@@ -20,6 +22,38 @@ test "a notice is mailed on its due day, as it was issued" {
     expect mailed(since) == ["Possession 1: provisional notice, version 1 (Up Main)"]
     expect since.outgoing_calls("MAIL")[0].body.lines()
       == log_in("admin").get("/notices/1").text_at("body").lines()
+  })
+}
+
+// A notice may be resent by a later release than the one that first mailed it, so its id is fixed.
+test "a notice is plain text, and its Message-ID depends only on its key and the sender" {
+  with_server(() => {
+    since = checkpoint()
+    set_peer("smtp", :down)
+    _ = book(log_in("admin"), soon)
+    wait(5s)
+    with db.Pool = db.new_pool(), db.Db = test_db.of_scene() {
+      _ = db.execute(
+        db.unchecked("update notice set mail_key = '0b5f0c1e-7d53-4a0e-9a55-3c1d2e4f6a78'")
+      )
+    }
+
+    set_peer("smtp", :ok)
+    expect becomes_true(15m, () => statuses() == ["sent"])
+    [mail] = since.outgoing_calls("MAIL") else panic("expected one mail")
+    expect mail.header("message-id") == "<75b8eb4aa4c428ca3d02ce11e256ab0d@example.com>"
+    expect mail.header("content-type").starts_with("text/plain")
+  })
+}
+
+test "with SMTP=log, a notice is printed" {
+  with_server(() => {
+    kill()
+    start(["SMTP=log"])
+    since = checkpoint()
+    _ = book(log_in("admin"), soon)
+    expect becomes_true(5s, () => statuses() == ["sent"])
+    expect since.was_logged("version 1 (Up Main)") and since.was_logged("12m 40ch to 14m 05ch")
   })
 }
 
@@ -66,6 +100,29 @@ test "a notice isn't sent again if the server dies before the relay answers" {
     start([])
     expect becomes_true(1m, () => statuses() == ["unconfirmed"])
     expect mailed(since).size == 1 and since.was_logged("needs a planner")
+  })
+}
+
+test "a server that's told to stop waits for the relay's answer" {
+  with_server(() => {
+    since = checkpoint()
+    set_peer("smtp", :slow(15s))
+    _ = book(log_in("admin"), soon)
+    expect becomes_true(1m, () => statuses() == ["sending"])
+    wait(1s)
+    send_sigterm()
+    expect statuses() == ["sent"] and mailed(since).size == 1
+  })
+}
+
+test "a relay that never greets is given up on after 20 seconds, and the notice waits" {
+  with_server(() => {
+    kill()
+    listen_at("silent", 2525)
+    start(["SMTP=127.0.0.1:2525"])
+    _ = book(log_in("admin"), soon)
+    expect not write("silent", "", 15s)[0].is_closed()
+    expect write("silent", "", 10s)[0].is_closed() and statuses() == ["queued"]
   })
 }
 
