@@ -1,12 +1,15 @@
 // What becomes of a notice when the relay says no.
 import server/scenarios { becomes_true, checkpoint, consistently, wait }
 import ./relay { FakeRelay, Objection, Relay }
-import ./scenes { book, column, log_in, skip_to, with_own_relay }
+import ./scenes { book, cancel, column, log_in, skip_to, with_own_relay }
 
 with scenarios, Relay = FakeRelay.new()
 
 const provisional: Str = "Possession 1: provisional notice, version 1"
 const confirmed: Str = "Possession 1: confirmed notice, version 1"
+const final: Str = "Possession 1: final notice, version 1"
+const filtered: Str = "554 5.7.1 Rejected by content filter"
+const not_authorized: Str = "550 5.7.1 Not authorized to post to this list"
 
 fn statuses() -> List<Text> { column("select status from notice order by id") }
 
@@ -17,6 +20,91 @@ fn book_against(objection: Objection) {
   Relay.object(objection)
   _ = book(log_in("admin"), "2027-03-24")
   expect becomes_true(5s, () => Relay.objections() > 0)
+}
+
+fn first_is_listed_as_refused() -> Bool {
+  planner = log_in("admin")
+  becomes_true(5s, () => planner.get("/notices?status=refused").contains(`"id":1,`))
+}
+
+test "a notice whose text is turned down is refused after one try, and the later ones go" {
+  reply = each(filtered, "550 Message rejected", "554 Transaction failed")
+  with_own_relay(() => {
+    since = checkpoint()
+    book_against(Objection { step: :text, reply, if_text_has: provisional })
+    expect first_is_listed_as_refused()
+    expect since.was_logged("the relay refused notice 1") and since.was_logged("needs a planner")
+
+    skip_to("2027-02-06T00:00:00Z")
+    expect becomes_true(5s, () => statuses() == ["refused", "sent"])
+    skip_to("2027-03-06T00:00:00Z")
+    expect becomes_true(5s, () => statuses() == ["refused", "sent", "sent"])
+    expect Relay.objections() == 1 and relay.headings() == [confirmed, final]
+
+    planner = log_in("admin")
+    resent = planner.post("/notices/1/resend", "")
+    expect resent.status() == 409 and resent.contains("superseded")
+    expect planner.post("/notices/1/dismiss", "").status() == 204
+  })
+}
+
+test "a notice whose recipient is turned down isn't mailed until a planner resends it" {
+  with_own_relay(() => {
+    book_against(Objection { step: :recipient, reply: not_authorized })
+    expect first_is_listed_as_refused()
+
+    Relay.put_right()
+    wait(24h, jumps: 24)
+    expect statuses() == ["refused"] and relay.headings().is_empty()
+
+    expect log_in("admin").post("/notices/1/resend", "").status() == 204
+    expect becomes_true(5s, () => statuses() == ["sent"])
+    expect relay.headings() == [provisional]
+  })
+}
+
+test "a notice that's resent before the relay is put right is refused again, after one more try" {
+  with_own_relay(() => {
+    book_against(Objection { step: :recipient, reply: not_authorized })
+    expect first_is_listed_as_refused()
+
+    expect log_in("admin").post("/notices/1/resend", "").status() == 204
+    expect first_is_listed_as_refused()
+    wait(1h, jumps: 10)
+    expect statuses() == ["refused"] and Relay.objections() == 2
+  })
+}
+
+test "a cancellation goes out at once, though the notice before it was turned down" {
+  with_own_relay(() => {
+    book_against(Objection { step: :text, reply: filtered, if_text_has: provisional })
+    expect cancel(log_in("admin"), 1, revision: 1).status() == 200
+    expect becomes_true(5s, () => statuses() == ["refused", "sent"])
+    expect relay.headings() == ["CANCELED Possession 1: provisional notice, version 2"]
+  })
+}
+
+test "a notice is refused if the relay turns its recipient down and hangs up on the next command" {
+  with_own_relay(() => {
+    book_against(Objection {
+      step: :recipient,
+      reply: not_authorized,
+      hangs_up: true,
+      pipelines: true,
+    })
+
+    expect first_is_listed_as_refused()
+  })
+}
+
+test "a notice waits if the sender's address is turned away, even in words that suit bad content" {
+  with_own_relay(() => {
+    book_against(Objection { step: :sender, reply: "553 5.6.7 Sender's address not permitted" })
+    expect consistently(5s, () => statuses() == ["queued"])
+
+    Relay.put_right()
+    expect becomes_true(15m, () => statuses() == ["sent"])
+  })
 }
 
 test "a notice that's put off for an hour is never refused, and then goes by itself" {
