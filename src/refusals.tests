@@ -141,3 +141,76 @@ test "notices wait for a month while the relay turns away the login or the conne
     expect relay.headings() == [provisional, confirmed]
   })
 }
+
+type Code = Int where 400 <= it <= 599
+type Class = Int where 4 <= it <= 5
+type Subject = Int where 0 <= it <= 7
+type Detail = Int where 0 <= it <= 30
+
+table Words | text: Str {
+  nothing   | ""
+  content   | " Rejected by content filter"
+  address   | " User unknown"
+  login     | " Authentication required"
+  allowance | " Daily sending quota exceeded, try again later"
+}
+
+// The extra code, as in 5.7.1, needn't agree with the main one.
+data Reply { code: Code, extra_code: (Class, Subject, Detail)?, words: Words, has_two_lines: Bool }
+
+fn Reply.text(self) -> Text {
+  extra = if @extra_code is some((class, subject, detail)) {
+    " {class}.{subject}.{detail}"
+  } else {
+    ""
+  }
+
+  first_line = if @has_two_lines { "{@code}-{extra.trim()}{@words.text}\r\n" } else { "" }
+  "{first_line}{@code}{extra}{@words.text}"
+}
+
+// Two notices are due at once, and the relay answers each try in the same way until it's put right.
+test "whatever the relay replies, a notice is refused or waits, as the step and the code say" (
+  step: relay.Step,
+  reply: Reply,
+  hangs_up: Bool,
+  pipelines: Bool,
+) {
+  set_time_limit(10m)
+  with_own_relay(() => {
+    Relay.object(Objection { step, reply: reply.text(), hangs_up, pipelines })
+    _ = book(log_in("admin"), "2027-04-07")
+    wait(5s)
+    expect Relay.objections() > 0
+    Relay.put_right()
+
+    if reply.code >= 500 and step is :recipient | :data | :text {
+      expect statuses() == ["refused", "refused"] and Relay.objections() == 2
+      wait(1h, jumps: 4)
+      expect statuses() == ["refused", "refused"] and relay.headings().is_empty()
+    } else {
+      expect statuses() == ["queued", "queued"]
+      wait(1h, jumps: 4)
+      expect becomes_true(5s, () => statuses() == ["sent", "sent"])
+      expect relay.headings() == [provisional, confirmed]
+    }
+  })
+}
+
+// Drawn replies would seldom hit a single code that's treated specially, as 530 might be.
+test "each code from 500 to 599 refuses a notice on the try that gets it" {
+  step = each(relay.Step.recipient, relay.Step.data, relay.Step.text)
+  with_own_relay(() => {
+    book_against(Objection { step, reply: "500 No" })
+    expect first_is_listed_as_refused()
+
+    planner = log_in("admin")
+    for code in 501..=599 {
+      Relay.object(Objection { step, reply: "{code} No" })
+      expect planner.post("/notices/1/resend", "").status() == 204
+      expect becomes_true(5s, () => statuses() == ["refused"])
+    }
+
+    expect Relay.objections() == 100 and relay.headings().is_empty()
+  })
+}
