@@ -6,7 +6,8 @@
 3. No notice is skipped: the provisional one goes first, then the confirmed one, then the final one.
 4. No change after the freeze is saved without a sign-off by someone other than its author.
 5. Every signed-off change is followed by one reissue.
-6. Each version of a notice is published once, even if its job is retried.
+6. Each version of a notice is published once, even if its job is retried. It's never mailed twice unless a planner asks.
+7. A notice that the relay turns down shows as refused, and never holds back a later one.
 
 ## Other rules
 - The lead times are 12 weeks for the provisional notice, 6 for the confirmed one and 2 for the final one.
@@ -24,6 +25,6 @@
 - A cancellation is final, and an amendment that changes nothing is refused.
 - Possessions may overlap, and may be in the past, though a past one needs a sign-off.
 - A line's name has up to 200 characters. Mileages run from 0m 00ch to 9999m 79ch, with the lower one first, and times from 1970 to 9998.
-- While the relay is down or puts a notice off, it's tried again without limit, and that possession's later notices wait behind it.
+- The step that a reply answers decides whether it's about the notice. A reply to `DATA` is. So is one to `RCPT`, even if its words blame the login or the sender's address.
 - A notice can't be resent once a later one has been issued for its possession.
 - Every planner can see and change every possession. An admin is a planner too, and is trusted to invite each person only once.

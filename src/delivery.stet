@@ -2,6 +2,7 @@
 // `sending` just before the line that completes its mail, and only one try can hold that mark. If
 // the relay's answer is then lost, the notice ends up `unconfirmed`, and isn't sent again.
 import codec
+import error
 import json { Json }
 import smtp
 import sql { Row }
@@ -52,41 +53,57 @@ fn try_to_send(outgoing: Mailer, notice_id: Str) -> Status {
     :sent | :unconfirmed | :refused | :dismissed => return letter.status
   }
 
-  message = smtp.Mail {
-    sender: smtp.Mailbox { name: "", address: outgoing.sender },
-    to: [smtp.Mailbox { name: "", address: outgoing.readers }],
-    subject: letter.subject,
-    text: letter.body,
+  attempt = codec.hex(Random.bytes(16))
+  sent = outgoing.send(
+    letter.mail_key,
+    letter.subject,
+    letter.body,
+    () => mark(letter.id, attempt),
+  ) catch failure {
+    match failure {
+      smtp.MessageError(problem) => {
+        Log.line("notice {letter.id} can't be written as a mail: {problem}")
+        return :refused
+      }
+      error.Error(reason) => {
+        unmark(letter.id, attempt)
+        fail reason
+      }
+    }
   }
 
-  attempt = codec.hex(Random.bytes(16))
-  match mail.try_send_smtp_if(
-    outgoing.relay,
-    letter.mail_key,
-    message,
-    confirm: () => mark(letter.id, attempt),
-  ) {
+  if sent is :rejected(receipt) | :retry(receipt) and refusal_in(receipt) is some(reply) {
+    Log.line("the relay refused notice {letter.id}: {reply.code} {reply.message}")
+    return :refused
+  }
+
+  match mail.verdict(sent) {
     :done(_) => :sent
     :outcome_unknown(_) => :unconfirmed
-    :give_up(reason, _) => {
-      Log.line("the relay refused notice {letter.id}: {reason}")
-      :refused
-    }
-    :retry(reason) | :busy(reason) => {
+    :retry(reason) | :busy(reason) | :give_up(reason, _) => {
       unmark(letter.id, attempt)
       fail reason
     }
   }
 }
 
-// Returns false if another try has got there first.
-fn mark(notice_id: Int, attempt: Str) -> Bool {
+// The reply that turned the notice down, if one did. Only the step and the code count. The
+// library's own verdict guesses from the reply's other codes, so it mustn't decide this.
+fn refusal_in(receipt: mail.Receipt) -> mail.RecipientResult? {
+  // The receipt's own code won't do, since it's 0 if the relay refuses and then hangs up.
+  [reply] = receipt.recipients else panic("a notice has one recipient")
+  is_about_notice = receipt.stage is :recipients | :data | :body | :end_of_data
+  if is_about_notice and 500 <= reply.code <= 599 { reply } else { none }
+}
+
+// Fails if another try has got there first.
+fn mark(notice_id: Int, attempt: Str) {
   marked = db.execute("""
     update {access.notices()} set status = 'sending', attempt = {attempt}
     where id = {notice_id} and status = 'queued'
     """)
 
-  marked == 1
+  if marked != 1 { fail error.other("another try has taken notice {notice_id}") }
 }
 
 // For a try that's known to have sent nothing. It leaves any other try's mark alone.

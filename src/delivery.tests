@@ -186,3 +186,24 @@ test "a notice that the relay puts off after reading all of it is tried again" {
     expect becomes_true(5s, () => statuses() == ["sent"])
   })
 }
+
+test "a mail isn't completed unless its notice has been marked" {
+  with_server(() => {
+    kill()
+    listen_at("first", 2525)
+    start(["SMTP=127.0.0.1:2525"])
+    _ = book(log_in("admin"), soon)
+    for reply in ["220 relay", "250 hello", "250 sender", "250 recipient"] {
+      _ = write("first", "{reply}\r\n", 5s)
+    }
+
+    set_peer("sql", :down)
+    heard = write("first", "354 go on\r\n", 2m)[0]
+    expect heard.is_closed() and not heard.body.contains("\r\n.\r\n")
+
+    set_peer("sql", :ok)
+    listen_at("second", 2525)
+    take_mail("second", "250 taken")
+    expect becomes_true(5s, () => statuses() == ["sent"])
+  })
+}

@@ -1,12 +1,13 @@
-// A mail relay for scenes, which can be given any reply for any step of SMTP. The one that comes with
-// scenes only takes a code.
+// A mail relay for scenes, which can be given any reply for any step of SMTP. The one that comes
+// with scenes only takes a code.
 import net
 import streams
 import tasks
 
 pub const address: Str = "127.0.0.1:2525"
 
-// What a reply answers. `data` is the request to send a mail's text, and `text` is all of that text.
+// What a reply answers. `data` is the request to send a mail's text, and `text` is all of that
+// text.
 pub type Step = greeting | hello | login | sender | recipient | data | text
 
 // A reply that the relay gives every time, in place of its usual one.
@@ -14,11 +15,19 @@ pub data Objection {
   step: Step,
   reply: Text,
   if_text_has: Text = "",
-  hangs_up: Bool = false,  // It closes the connection straight after the reply.
+  hangs_up: Bool = false,   // It closes the connection straight after the reply.
   pipelines: Bool = false,  // It lets the server send several commands before it answers any.
 }
 
-pub shared port Relay = FakeRelay { object, put_right, objection, count_objection, objections, keep, mails }
+pub shared port Relay = FakeRelay {
+  object,
+  put_right,
+  objection,
+  count_objection,
+  objections,
+  keep,
+  mails,
+}
 
 pub type FakeRelay { standing: Objection? = none, made: Int = 0, kept: List<Text> = [] }
 
