@@ -1,7 +1,8 @@
 #!/usr/bin/env python3
 """Runs two copies of the built server on one database, beside a mail relay of its own.
 
-Planners book and sign off through both at once, and every notice has to reach the relay once.
+Planners book and sign off through both at once, and every notice has to reach the relay once,
+even one that the relay turns down.
 """
 import email
 import email.policy
@@ -18,9 +19,12 @@ from datetime import date, timedelta
 
 BOOKINGS = 200
 LATE_BOOKINGS = 20
+FILTERED_BOOKINGS = 50
 PASSWORD = "a password for this script"
 PORTS = [int(os.environ["PORT"]), int(os.environ["PORT"]) + 1]
+FILTERED_LINE = "Down Goods"
 inbox = []
+turned_down = []
 
 
 class Relay(socketserver.StreamRequestHandler):
@@ -31,15 +35,19 @@ class Relay(socketserver.StreamRequestHandler):
                 return
             if command.startswith(b"DATA"):
                 self.wfile.write(b"354 go on\r\n")
-                self.read_mail()
+                mail = self.read_mail()
+                if FILTERED_LINE in mail["subject"] and "provisional" in mail["subject"]:
+                    turned_down.append(mail)
+                    self.wfile.write(b"554 5.7.1 Rejected by content filter\r\n")
+                    continue
+                inbox.append(mail)
             self.wfile.write(b"250 ok\r\n")
 
     def read_mail(self):
         lines = []
         for line in self.rfile:
             if line == b".\r\n":
-                inbox.append(email.message_from_bytes(b"".join(lines), policy=email.policy.default))
-                return
+                return email.message_from_bytes(b"".join(lines), policy=email.policy.default)
             lines.append(line.removeprefix(b"."))
 
 
@@ -127,6 +135,17 @@ def check():
     subjects = {mail["subject"] for mail in notices}
     assert len(notices) == len(subjects) == BOOKINGS + 3 * LATE_BOOKINGS, len(notices)
     assert sum(longest in mail.get_content() for mail in notices) == BOOKINGS
+
+    # Five weeks ahead, the confirmed notice is due too, and goes though the first is turned down.
+    def book_filtered(n):
+        return call("POST", "/possessions", plan(35, FILTERED_LINE), ann, n)[0]
+
+    with ThreadPoolExecutor(8) as pool:
+        assert set(pool.map(book_filtered, range(FILTERED_BOOKINGS))) == {201}
+
+    wait_until(lambda: not has("queued") and not has("sending"))
+    assert len(has("refused")) == len(turned_down) == FILTERED_BOOKINGS, len(turned_down)
+    assert len(mails_to("operations@example.com")) == len(notices) + FILTERED_BOOKINGS
 
 
 socketserver.ThreadingTCPServer.request_queue_size = 64
