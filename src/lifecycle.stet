@@ -28,6 +28,11 @@ fn Possession.awaits(self, stage: Stage) -> Bool {
   @next_stage is some(next) and Int(next) <= Int(stage)
 }
 
+// Whether a notice's day has come, and it's still to be issued.
+pub spec fn Possession.is_behind(self, today: Day) -> Bool {
+  @next_stage is some(stage) and stage.due_day(@plan.week()) <= today
+}
+
 spec fn is_in_order(stages: [Stage]) -> Bool {
   every i in 1..stages.size { Int(stages[i - 1]) < Int(stages[i]) }
 }
@@ -141,6 +146,24 @@ pub fn Possession.apply(edit self, change: Change, signer: Str?, today: Day) -> 
 
   claim if succeeds { @is_frozen() == (was.is_frozen() or signer is not none) }
 
+  // An unsigned change within the same week waits for the next notice.
+  claim if succeeds and signer is none and not change.is_canceled and week == was.plan.week() {
+    result.reissue is none and (result.due.is_empty() or was.is_behind(today))
+  }
+
+  // An unsigned cancellation reissues the furthest notice that has gone out, and issues no other.
+  claim if succeeds and signer is none and change.is_canceled {
+    result.reissue == was.reached and result.due.is_empty()
+  }
+
+  // So does an unsigned move, unless it makes a notice overdue, which then goes instead.
+  claim if succeeds and signer is none and not change.is_canceled and week != was.plan.week() {
+    result.reissue == if result.due.is_empty() { was.reached } else { none }
+  }
+
+  // One planner alone can never put a final notice in front of readers by making a change.
+  claim if succeeds and signer is none { result.reissue != :final and not result.due.has(:final) }
+
   // Readers are never left expecting a possession in a week that it has left.
   claim if succeeds
       and was.reached is not none
@@ -148,9 +171,13 @@ pub fn Possession.apply(edit self, change: Change, signer: Str?, today: Day) -> 
     result.reissue is not none or not result.due.is_empty()
   }
 
-  // A change brings no notice forward, and makes none be forgotten.
+  // A change brings no notice forward, repeats none, and makes none be forgotten.
   claim if succeeds {
     every stage in result.due { stage.due_day(week) <= today }
+  }
+
+  claim if succeeds {
+    every stage in result.due { was.awaits(stage) and not change.is_canceled }
   }
 
   claim if succeeds { is_in_order(result.due) }

@@ -58,6 +58,16 @@ test "a move to a later week is announced, and its notices start again" {
   expect possession.take_due(day("2027-09-04")) == [:provisional]
 }
 
+test "a second move reissues the furthest notice that has gone out, and not the latest" {
+  var possession = june_possession("2027-05-10")
+  _ = possession.apply(change_to(possession, plan_on(day("2027-12-01"))), none, day("2027-05-10"))
+  expect possession.take_due(day("2027-09-04")) == [:provisional]
+
+  change = change_to(possession, plan_on(day("2028-03-01")))
+  expect possession.apply(change, none, day("2027-09-04"))
+    == Issues { due: [], reissue: :confirmed }
+}
+
 test "a move to an earlier week issues what's then overdue" {
   var possession = june_possession("2027-04-01")
   change = change_to(possession, plan_on(day("2027-05-01")))
