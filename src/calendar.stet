@@ -53,6 +53,12 @@ pub proof fn notice_is_never_short(stage: Stage, starts_on: Day) {
     < 7 * stage.lead_weeks + 7
 }
 
+pub proof fn lead_times_are_12_6_and_2_weeks(week: Week) {
+  claim Stage.provisional.due_day(week) == week - 84
+    and Stage.confirmed.due_day(week) == week - 42
+    and Stage.final.due_day(week) == week - 14
+}
+
 pub proof fn notices_fall_due_in_order(week: Week) {
   claim Stage.provisional.due_day(week)
     < Stage.confirmed.due_day(week)

@@ -14,11 +14,20 @@ pub type Possession {
 }
   claim not @is_canceled or @next_stage is none
 
+  // Each of a live possession's notices has either been issued or is still to be.
+  claim @is_canceled or match @next_stage {
+    none => @reached == :final
+    some(:provisional) => true
+    some(:confirmed) => @reached is not none
+    some(:final) => @reached is some(:confirmed | :final)
+  }
+
 pub Possession is Row
 
 // A possession that's about to be booked. The booking is its first change.
 pub fn Possession.new(plan: Plan) -> Possession {
-  claim result.plan == plan and every stage: Stage { result.awaits(stage) }
+  claim result.plan == plan and result.revision == 0 and not result.is_canceled
+  claim every stage: Stage { result.awaits(stage) and not result.has_issued(stage) }
 
   Possession { revision: 0, plan, next_stage: :provisional }
 }
@@ -26,6 +35,11 @@ pub fn Possession.new(plan: Plan) -> Possession {
 // Whether this notice is still to be issued.
 fn Possession.awaits(self, stage: Stage) -> Bool {
   @next_stage is some(next) and Int(next) <= Int(stage)
+}
+
+// Whether this notice counts as issued, in any version.
+spec fn Possession.has_issued(self, stage: Stage) -> Bool {
+  @reached is some(furthest) and Int(stage) <= Int(furthest)
 }
 
 // Whether a notice's day has come, and it's still to be issued.
@@ -63,7 +77,12 @@ pub fn Possession.take_due(edit self, today: Day) -> List<Stage> {
     @awaits(stage) == ((old self).awaits(stage) and not result.has(stage))
   }
 
-  claim is_in_order(result)
+  // None is skipped: a notice only comes to count as issued by being returned.
+  claim every stage: Stage {
+    @has_issued(stage) == ((old self).has_issued(stage) or result.has(stage))
+  }
+
+  claim is_in_order(result) and not @is_behind(today)
 
   // The final notice freezes it for good, and nothing else about it changes.
   claim @is_frozen() == ((old self).is_frozen() or result.has(:final))
@@ -74,8 +93,8 @@ pub fn Possession.take_due(edit self, today: Day) -> List<Stage> {
   for stage in Stage.all {
     if @next_stage == stage and stage.due_day(week) <= today {
       due.push(stage)
-      @next_stage = stage.following()
       @note_issued(stage)
+      @next_stage = stage.following()
     }
   }
 
@@ -99,7 +118,11 @@ pub type Refusal = canceled | out_of_date | unchanged | needs_sign_off | own_cha
 pub data Issues { due: List<Stage>, reissue: Stage? }
 
 // It stays frozen even if it's then moved to a later week.
-pub fn Possession.is_frozen(self) -> Bool { @reached == :final }
+pub fn Possession.is_frozen(self) -> Bool {
+  claim result == @has_issued(:final)
+
+  @reached == :final
+}
 
 // Goes by the dates too, so that the freeze doesn't wait for the final notice to be issued.
 pub fn Possession.needs_sign_off(self, change: Change, today: Day) -> Bool {
@@ -146,9 +169,10 @@ pub fn Possession.apply(edit self, change: Change, signer: Str?, today: Day) -> 
 
   claim if succeeds { @is_frozen() == (was.is_frozen() or signer is not none) }
 
-  // An unsigned change within the same week waits for the next notice.
+  // An unsigned change within the same week waits for the next notice, unless that's already due.
   claim if succeeds and signer is none and not change.is_canceled and week == was.plan.week() {
-    result.reissue is none and (result.due.is_empty() or was.is_behind(today))
+    result.reissue is none
+      and (was.is_behind(today) or every stage: Stage { not result.due.has(stage) })
   }
 
   // An unsigned cancellation reissues the furthest notice that has gone out, and issues no other.
@@ -189,6 +213,18 @@ pub fn Possession.apply(edit self, change: Change, signer: Str?, today: Day) -> 
         not @awaits(stage)
           and (not was.awaits(stage) or result.due.has(stage) or result.reissue == stage)
       }
+    }
+  }
+
+  // No notice is skipped. A sign-off always brings a final notice, so that takes a change for which
+  // the earlier ones are due or have gone. `scheduler.apply` issues those that are overdue first.
+  claim if succeeds
+      and (signer is none
+        or was.is_frozen()
+        or (not change.is_canceled and today >= Stage.final.due_day(week))) {
+    every stage: Stage {
+      @has_issued(stage)
+        == (was.has_issued(stage) or result.due.has(stage) or result.reissue == stage)
     }
   }
 

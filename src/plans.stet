@@ -59,4 +59,8 @@ pub Plan is Json
 pub Plan is Row
 
 // A possession that runs on into the next week belongs to the one that it starts in.
-pub fn Plan.week(self) -> Week { calendar.week_of(calendar.day_at(@starts_at)) }
+pub fn Plan.week(self) -> Week {
+  claim result <= calendar.day_at(@starts_at) < result + 7
+
+  calendar.week_of(calendar.day_at(@starts_at))
+}
