@@ -17,6 +17,9 @@ import ./notices
 import ./possessions
 import ./scheduler
 
+// A notice is only issued together with the possession that the rules in lifecycle.stet left.
+claim never uses notices.issue except [scheduler.save]
+
 fn add_routes(edit router: http.Router<Text>, outgoing: Mailer) {
   from outgoing
 

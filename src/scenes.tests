@@ -108,6 +108,16 @@ pub fn skip_to(moment: Str) {
 // The one column of each row that a query returns.
 pub fn column(query: Sql) -> List<Text> { test_db.rows(query).map(row => row[0] else "null") }
 
+// Writes to the database behind the server's back.
+pub fn execute(statement: Sql) {
+  with db.Pool = db.new_pool(), db.Db = test_db.of_scene() {
+    _ = db.execute(db.unchecked(statement))
+  }
+}
+
+// Has the scheduler run late, so that no notice is issued until something else sets it off.
+pub fn stall_scheduler() { execute("update possession set next_due_at = '2030-01-01'") }
+
 // The notices that have been issued for a possession, in order, as in "final 2".
 pub fn notices_of(id: Int) -> List<Text> {
   column("select stage || ' ' || version from notice where possession_id = {id} order by id")

@@ -5,7 +5,7 @@ import server/jobs_sql
 import server/row
 import ./access
 import ./calendar { Day }
-import ./lifecycle { Change, Possession }
+import ./lifecycle { Change, Issues, Possession }
 import ./notices
 
 pub data Stored is Row { id: Int, possession: Possession, next_due_at: Moment? }
@@ -29,9 +29,18 @@ pub fn add(edit tx: Tx, possession: Possession) -> Stored {
 // The notices are saved in the same transaction as the record that they've been issued, so running
 // this again issues nothing twice.
 fn issue_due(edit tx: Tx, stored: Stored, day: Day) -> Stored {
+  claim if succeeds {
+    result.id == stored.id and not result.possession.is_behind(day)
+  }
+
+  claim if succeeds {
+    last Possession.take_due(taken, day) returned due
+      and save(before: stored, possession: taken, issues: Issues { due, reissue: none }) returned _
+  }
+
   var possession = copy stored.possession
-  for stage in possession.take_due(day) { notices.issue(edit tx, stored.id, possession, stage) }
-  save(edit tx, stored, possession)
+  due = possession.take_due(day)
+  save(edit tx, stored, possession, Issues { due, reissue: none })
 }
 
 // Saves a change together with the notices that it sets off, or fails with a `lifecycle.Refusal`.
@@ -43,20 +52,65 @@ pub fn apply(
   signer: Str?,
   day: Day,
 ) -> Stored {
+  // No change overtakes a notice that's due.
+  claim before Possession.apply(possession, _, _, _) {
+    found.possession.revision == 0 or not possession.is_behind(day)
+  }
+
+  // It ends by saving just what the rules made of this change.
+  claim if succeeds {
+    any Possession.apply(changed, made, signed_by, today) returned issues {
+      made == change
+        and signed_by == signer
+        and today == day
+        and last save(_, replaced, saved, issued, cause) returned _
+        and replaced.id == found.id
+        and saved == changed
+        and issued == issues
+        and cause == change_id
+    }
+  }
+
   // A notice that fell due a moment ago goes first, and shows the plan as it was.
   stored = if found.possession.revision > 0 { issue_due(edit tx, found, day) } else { found }
 
   var possession = copy stored.possession
   issues = possession.apply(change, signer, day)
-  for stage in issues.due { notices.issue(edit tx, stored.id, possession, stage) }
-  if issues.reissue is some(stage) {
-    notices.issue(edit tx, stored.id, possession, stage, change_id)
-  }
-
-  save(edit tx, stored, possession)
+  save(edit tx, stored, possession, issues, change_id)
 }
 
-fn save(edit tx: Tx, before: Stored, possession: Possession) -> Stored {
+fn save(
+  edit tx: Tx,
+  before: Stored,
+  possession: Possession,
+  issues: Issues,
+  change_id: Int? = none,
+) -> Stored {
+  // Each notice is issued once, in order, and shows this possession. Only the reissue names the
+  // change.
+  claim before notices.issue(_, id, shown, stage, cause) {
+    done = notices.issue.calls.size
+    id == before.id
+      and shown == possession
+      and if done < issues.due.size {
+        stage == issues.due[done] and cause is none
+      } else {
+        done == issues.due.size and issues.reissue == stage and cause == change_id
+      }
+  }
+
+  claim if succeeds {
+    notices.issue.calls.size == issues.due.size + (if issues.reissue is none { 0 } else { 1 })
+      and notices.issue never failed
+      and result.id == before.id
+      and result.possession == possession
+  }
+
+  for stage in issues.due { notices.issue(edit tx, before.id, possession, stage) }
+  if issues.reissue is some(stage) {
+    notices.issue(edit tx, before.id, possession, stage, change_id)
+  }
+
   after = Stored(before.id, possession)
   tx.save(access.possessions(), before, after)
   after

@@ -1,5 +1,8 @@
 import server/scenarios { becomes_true, consistently, kill, start }
-import ./scenes { book, log_in, notices_of, skip_to, with_server }
+import ./scenes {
+  add_planner, amend, book, cancel, column, log_in, notices_of, plan_on, sign_off, skip_to,
+  stall_scheduler, with_server,
+}
 
 with scenarios
 
@@ -34,6 +37,32 @@ test "notices that fell due while the server was off are issued when it starts" 
     listed = log_in("admin").get("/notices?possession_id={id}")
     expect listed.text_at("items.0.due_on") == "2027-03-20"
     expect listed.text_at("items.1.due_on") == "2027-05-01"
+  })
+}
+
+test "a notice that the scheduler is late with goes before a change, and shows the old plan" {
+  with_server(() => {
+    id = book(log_in("admin"), "2027-06-16")
+    stall_scheduler()
+    skip_to("2027-03-20T12:00:00Z")
+    moved = amend(log_in("admin"), id, revision: 1, plan_on("2027-12-01", "Down Main"))
+    expect moved.status() == 200
+    expect column("select subject || ' ' || due_on from notice order by id") == [
+      "Possession 1: provisional notice, version 1 (Up Main) 2027-03-20",
+      "Possession 1: provisional notice, version 2 (Down Main) 2027-09-04",
+    ]
+  })
+}
+
+test "a possession is frozen on its day, and skips no notice, however late the scheduler is" {
+  with_server(() => {
+    id = book(add_planner("ann"), "2027-06-16")
+    stall_scheduler()
+    skip_to("2027-05-29T12:00:00Z")
+    held = cancel(log_in("ann"), id, revision: 1)
+    expect held.status() == 202 and notices_of(id).is_empty()
+    expect sign_off(log_in("admin"), held.int_at("id")).status() == 200
+    expect notices_of(id) == ["provisional 1", "confirmed 1", "final 1", "final 2"]
   })
 }
 
