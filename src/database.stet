@@ -121,5 +121,41 @@ pub Migrations is db.Schema {
       "change",
       "status <> 'signed_off' or exists (select 1 from notice where notice.change_id = change.id)",
     ),
+
+    // The freeze goes by the date too, since the final notice may be late, or not yet issued for a
+    // possession that's being booked or moved. 1969-12-27 was a Saturday, and 14 days is the final
+    // notice's lead time in calendar.stet.
+    db_rules.on_update(
+      "late_change_is_signed_off",
+      "possession",
+      """
+        new.revision = old.revision
+        or now() at time zone 'Europe/London' + interval '14 days' < date_bin(
+          '7 days', least(old.starts_at, new.starts_at) at time zone 'Europe/London', '1969-12-27')
+        or exists (
+          select 1 from change
+          where change.possession_id = new.id and change.revision = new.revision
+            and change.status = 'signed_off')
+        """,
+    ).ignorable(),
+
+    // The rules about the freeze look at each step to a new revision. These leave no other way to
+    // book a possession or to alter it.
+    db.step(
+      "revision_counts_from_one",
+      "alter table change add constraint revision_counts_from_one check (revision >= 1)",
+    ).ignorable(),
+    db_rules.on_insert("possession_starts_unbooked", "possession", "new.revision = 0").ignorable(),
+    db_rules.on_update(
+      "possession_is_revised_in_turn",
+      "possession",
+      """
+        (new.revision = old.revision + 1 and not old.is_canceled)
+        or (new.revision, new.line, new.from_mileage, new.to_mileage,
+            new.starts_at, new.ends_at, new.is_canceled)
+          = (old.revision, old.line, old.from_mileage, old.to_mileage,
+            old.starts_at, old.ends_at, old.is_canceled)
+        """,
+    ).ignorable(),
   ]
 }

@@ -1,7 +1,10 @@
 import sql
 import server/scenarios { anonymous }
 import server/test_db
-import ./scenes { add_planner, amend, log_in, plan_on, sign_off, with_server }
+import ./scenes {
+  add_planner, amend, book, cancel, log_in, plan_on, sign_off, skip_to, stall_scheduler,
+  with_server,
+}
 
 with scenarios
 
@@ -50,5 +53,110 @@ test "the database refuses a write that breaks a rule" {
     expect refusal_of([copy_final]).contains("change_is_reissued_once")
     expect refusal_of(["update notice set stage = 'confirmed' where id = 1"])
       .contains("version_is_issued_once")
+  })
+}
+
+// ## The freeze
+
+fn add_possession(revision: Int, starts_at: Str) -> Sql {
+  """
+    insert into possession (revision, line, from_mileage, to_mileage, starts_at, ends_at, is_canceled)
+    values ({revision}, 'Up Main', '1m 00ch', '2m 00ch', {starts_at}::timestamptz, '2040-01-01', false)
+    """
+}
+
+// Records the newest possession as it now is, as a change that needed no sign-off.
+const record_as_saved: Sql = """
+  insert into change (
+    possession_id, status, revision, line, from_mileage, to_mileage, starts_at, ends_at, is_canceled, author_id)
+  select id, 'saved', revision, line, from_mileage, to_mileage, starts_at, ends_at, is_canceled,
+    (select min(id) from st_member)
+  from possession order by id desc limit 1
+  """
+
+fn unsigned_booking(starts_at: Str) -> Text {
+  refusal_of([add_possession(0, starts_at), "update possession set revision = 1", record_as_saved])
+}
+
+fn unsigned_move(starts_at: Str) -> Text {
+  refusal_of([
+    "update possession set revision = revision + 1, starts_at = {starts_at}::timestamptz, ends_at = '2040-01-01'",
+    record_as_saved,
+  ])
+}
+
+// The time now, a possession's start, and whether that's frozen. UK midnight is 23:00 in summer.
+const edges_of_the_freeze: List<(Text, Text, Bool)> = [
+  ("2027-03-05T23:59:58Z", "2027-03-19T23:59:59Z", true),
+  ("2027-03-05T23:59:58Z", "2027-03-20T00:00:00Z", false),
+  ("2027-03-06T00:00:00Z", "2027-03-26T23:59:59Z", true),
+  ("2027-03-06T00:00:00Z", "2027-03-27T00:00:00Z", false),
+  ("2027-05-28T22:59:58Z", "2027-06-11T22:59:59Z", true),
+  ("2027-05-28T22:59:58Z", "2027-06-11T23:00:00Z", false),
+  ("2027-05-28T23:00:00Z", "2027-06-18T22:59:59Z", true),
+  ("2027-05-28T23:00:00Z", "2027-06-18T23:00:00Z", false),
+  ("2027-03-02T00:00:00Z", "1970-01-01T00:00:00Z", true),
+]
+
+test "the database takes an unsigned booking or move up to the freeze, and not from then on" {
+  (now, starts_at, is_frozen) = edges_of_the_freeze[each(0..edges_of_the_freeze.size)]
+  is_move = each(false, true)
+  with_server(() => {
+    if is_move { _ = book(log_in("admin"), "2028-06-14") }
+    skip_to(now)
+    refusal = if is_move { unsigned_move(starts_at) } else { unsigned_booking(starts_at) }
+    expect refusal.contains(if is_frozen { "late_change_is_signed_off" } else { "it was saved" })
+  })
+}
+
+test "the server and the database agree on where the freeze begins" {
+  (now, starts_at, is_frozen) = edges_of_the_freeze[each(0..edges_of_the_freeze.size)]
+  with_server(() => {
+    skip_to(now)
+    plan = plan_on("2039-01-01").replace("2039-01-01T01:00:00Z", starts_at)
+    expect log_in("admin").post("/possessions", plan).status() == if is_frozen { 202 } else { 201 }
+  })
+}
+
+test "the database refuses an unsigned move out of a frozen week, though the final notice is late" {
+  with_server(() => {
+    _ = book(log_in("admin"), "2027-06-16")
+    stall_scheduler()
+    skip_to("2027-05-29T12:00:00Z")
+    expect unsigned_move("2028-06-14T01:00:00Z").contains("late_change_is_signed_off")
+
+    // In two steps, the one that counts as the change would seem to begin in a later week.
+    expect refusal_of([
+      "update possession set starts_at = '2028-06-14', ends_at = '2028-06-15'",
+      "update possession set revision = 2",
+      record_as_saved,
+    ]).contains("possession_is_revised_in_turn")
+  })
+}
+
+test "the database refuses a late booking that isn't made as a change" {
+  with_server(() => {
+    expect refusal_of([add_possession(0, "2027-03-10"), record_as_saved])
+      .contains("revision_counts_from_one")
+    expect refusal_of([add_possession(1, "2027-03-10"), record_as_saved])
+      .contains("possession_starts_unbooked")
+  })
+}
+
+test "the database refuses to undo a signed-off change, or a cancellation" {
+  with_server(() => {
+    (ann, admin) = (add_planner("ann"), log_in("admin"))
+    _ = ann.post("/possessions", plan_on("2027-03-10"))
+    expect sign_off(admin, 1).status() == 200
+    _ = amend(ann, 1, revision: 1, plan_on("2027-03-10", "Down Main"))
+    expect sign_off(admin, 2).status() == 200
+    expect refusal_of(["update possession set revision = 1, line = 'Up Main'"])
+      .contains("possession_is_revised_in_turn")
+
+    expect cancel(ann, book(ann, "2027-09-01"), revision: 1).status() == 200
+    expect refusal_of([
+      "update possession set revision = 3, is_canceled = false where id = 2",
+      record_as_saved,
+    ]).contains("possession_is_revised_in_turn")
   })
 }
