@@ -157,5 +157,32 @@ pub Migrations is db.Schema {
             old.starts_at, old.ends_at, old.is_canceled)
         """,
     ).ignorable(),
+
+    // What a signer saw, and what readers were told, can't be altered or removed.
+    db_rules.on_update(
+      "change_is_as_proposed",
+      "change",
+      """
+        new.status in ('signed_off', 'rejected')
+        and (old.possession_id is null or new.possession_id = old.possession_id)
+        and (new.id, new.revision, new.line, new.from_mileage, new.to_mileage,
+            new.starts_at, new.ends_at, new.is_canceled, new.author_id, new.proposed_at)
+          = (old.id, old.revision, old.line, old.from_mileage, old.to_mileage,
+            old.starts_at, old.ends_at, old.is_canceled, old.author_id, old.proposed_at)
+        """,
+    ).ignorable(),
+    db_rules.on_update(
+      "notice_is_as_issued",
+      "notice",
+      """
+        (new.id, new.possession_id, new.stage, new.version, new.due_on,
+            new.issued_at, new.subject, new.body, new.mail_key)
+          = (old.id, old.possession_id, old.stage, old.version, old.due_on,
+            old.issued_at, old.subject, old.body, old.mail_key)
+        and new.change_id is not distinct from old.change_id
+        """,
+    ).ignorable(),
+    db_rules.on_delete("change_is_kept", "change", "false").ignorable(),
+    db_rules.on_delete("notice_is_kept", "notice", "false").ignorable(),
   ]
 }

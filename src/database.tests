@@ -27,14 +27,17 @@ const copy_final: Sql = """
   select possession_id, stage, version + 1, due_on, change_id, subject, body from notice where id = 3
   """
 
+// Change 1 books a frozen possession, which has notices 1 to 3, and change 2 is left pending.
+fn hold_a_change() {
+  ann = add_planner("ann")
+  _ = ann.post("/possessions", plan_on("2027-03-10"))
+  expect sign_off(log_in("admin"), 1).status() == 200
+  expect amend(ann, 1, revision: 1, plan_on("2027-03-10", "Down Main")).status() == 202
+}
+
 test "the database refuses a write that breaks a rule" {
   with_server(() => {
-    // Change 1 booked a frozen possession, and change 2 is pending.
-    ann = add_planner("ann")
-    _ = ann.post("/possessions", plan_on("2027-03-10"))
-    expect sign_off(log_in("admin"), 1).status() == 200
-    expect amend(ann, 1, revision: 1, plan_on("2027-03-10", "Down Main")).status() == 202
-
+    hold_a_change()
     expect refusal_of([take_change]).contains("possession_is_as_last_changed")
     expect refusal_of(["update possession set line = 'Down Main'"])
       .contains("possession_is_as_last_changed")
@@ -158,5 +161,64 @@ test "the database refuses to undo a signed-off change, or a cancellation" {
       "update possession set revision = 3, is_canceled = false where id = 2",
       record_as_saved,
     ]).contains("possession_is_revised_in_turn")
+  })
+}
+
+// ## What can't be edited
+
+test "the database refuses to edit or remove a pending change, even as it's decided" {
+  with_server(() => {
+    hold_a_change()
+    _ = book(log_in("admin"), "2027-09-01")
+    edits: List<Sql> = [
+      "line = 'Up Goods'",
+      "from_mileage = '1m 00ch'",
+      "to_mileage = '99m 00ch'",
+      "starts_at = '2027-03-09'",
+      "ends_at = '2027-03-12'",
+      "is_canceled = true",
+      "revision = 3",
+      "possession_id = 2",
+      "possession_id = null",
+      "author_id = (select decided_by from change where id = 1)",
+      "proposed_at = '2027-01-01'",
+    ]
+
+    for assignment in edits {
+      expect refusal_of(["update change set {assignment} where id = 2"])
+        .contains("change_is_as_proposed")
+      expect refusal_of(["update change set {assignment}, status = 'rejected' where id = 2"])
+        .contains("change_is_as_proposed")
+    }
+
+    expect refusal_of(["update change set status = 'saved' where id = 2"])
+      .contains("change_is_as_proposed")
+    expect refusal_of(["delete from change where id = 2"]).contains("change_is_kept")
+    expect refusal_of(["update change set status = 'rejected' where id = 2"]) == "it was saved"
+  })
+}
+
+test "the database refuses to edit or remove a notice that has been issued" {
+  with_server(() => {
+    hold_a_change()
+    _ = book(log_in("admin"), "2027-09-01")
+    edits: List<Sql> = [
+      "subject = 'Nothing to see'",
+      "body = body || ' '",
+      "possession_id = 2",
+      "stage = 'final', version = 2",
+      "version = 2",
+      "due_on = due_on - 7",
+      "change_id = 2",
+      "issued_at = now() + interval '1 day'",
+      "mail_key = gen_random_uuid()",
+    ]
+
+    for assignment in edits {
+      expect refusal_of(["update notice set {assignment} where id = 2"])
+        .contains("notice_is_as_issued")
+    }
+
+    expect refusal_of(["delete from notice where id = 2"]).contains("notice_is_kept")
   })
 }

@@ -2,8 +2,7 @@ import server/scenarios {
   Checkpoint, becomes_true, checkpoint, consistently, kill, listen_at, send_sigterm, set_peer,
   start, wait, write,
 }
-import server/test_db
-import ./scenes { book, column, log_in, mailed, skip_to, with_server }
+import ./scenes { book, column, execute, log_in, mailed, skip_to, with_server }
 
 with scenarios
 
@@ -29,14 +28,10 @@ test "a notice is mailed on its due day, as it was issued" {
 test "a notice is plain text, and its Message-ID depends only on its key and the sender" {
   with_server(() => {
     since = checkpoint()
+    execute("alter table notice alter mail_key set default '0b5f0c1e-7d53-4a0e-9a55-3c1d2e4f6a78'")
     set_peer("smtp", :down)
     _ = book(log_in("admin"), soon)
     wait(5s)
-    with db.Pool = db.new_pool(), db.Db = test_db.of_scene() {
-      _ = db.execute(
-        db.unchecked("update notice set mail_key = '0b5f0c1e-7d53-4a0e-9a55-3c1d2e4f6a78'")
-      )
-    }
 
     set_peer("smtp", :ok)
     expect becomes_true(15m, () => statuses() == ["sent"])
