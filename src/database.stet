@@ -184,5 +184,32 @@ pub Migrations is db.Schema {
     ).ignorable(),
     db_rules.on_delete("change_is_kept", "change", "false").ignorable(),
     db_rules.on_delete("notice_is_kept", "notice", "false").ignorable(),
+
+    // Neither row can be edited afterward, so it's enough to check a notice as it's issued.
+    db_rules.on_insert(
+      "reissue_fits_its_change",
+      "notice",
+      """
+        new.change_id is null or exists (
+          select 1 from change
+          where change.id = new.change_id and change.possession_id = new.possession_id
+            and change.status = case new.stage when 'final' then 'signed_off' else 'saved' end)
+        """,
+    ).ignorable(),
+    db_rules.on_insert(
+      "notice_is_not_early",
+      "notice",
+      "new.change_id is not null or new.due_on <= (now() at time zone 'Europe/London')::date",
+    ).ignorable(),
+    db_rules.on_insert(
+      "no_notice_is_skipped",
+      "notice",
+      """
+        new.stage = 'provisional' or exists (
+          select 1 from notice earlier
+          where earlier.possession_id = new.possession_id and earlier.id < new.id
+            and earlier.stage = case new.stage when 'final' then 'confirmed' else 'provisional' end)
+        """,
+    ).ignorable(),
   ]
 }

@@ -21,7 +21,8 @@ fn refusal_of(statements: [Sql]) -> Text {
   "it was saved"
 }
 
-const take_change: Sql = "update possession set revision = 2, line = 'Down Main'"
+const take_change: Sql = "update possession set revision = 2, line = 'Down Main' where id = 1"
+const sign_off_change: Sql = "update change set status = 'signed_off', decided_by = (select decided_by from change where id = 1) where id = 2"
 const copy_final: Sql = """
   insert into notice (possession_id, stage, version, due_on, change_id, subject, body)
   select possession_id, stage, version + 1, due_on, change_id, subject, body from notice where id = 3
@@ -46,10 +47,7 @@ test "the database refuses a write that breaks a rule" {
     expect refusal_of([
       "update change set status = 'signed_off', decided_by = author_id where id = 2",
     ]).contains("signer_is_not_author")
-    expect refusal_of([
-      take_change,
-      "update change set status = 'signed_off', decided_by = (select decided_by from change where id = 1) where id = 2",
-    ]).contains("signed_off_change_is_reissued")
+    expect refusal_of([take_change, sign_off_change]).contains("signed_off_change_is_reissued")
     expect refusal_of(["update possession set reached = null"]).contains("freeze_is_for_good")
     expect refusal_of(["update change set decided_at = null where id = 1"])
       .contains("decision_is_final")
@@ -220,5 +218,60 @@ test "the database refuses to edit or remove a notice that has been issued" {
     }
 
     expect refusal_of(["delete from notice where id = 2"]).contains("notice_is_kept")
+  })
+}
+
+// ## Issuing notices
+
+fn add_notice(possession_id: Int, stage: Str, change_id: Int?, due_on: Str = "2027-02-20") -> Sql {
+  """
+    insert into notice (possession_id, stage, version, due_on, change_id, subject, body)
+    values ({possession_id}, {stage}, 2, {due_on}::date, {change_id}::int8, '', '')
+    """
+}
+
+test "the database takes only a final notice of the same possession as a sign-off's reissue" {
+  with_server(() => {
+    hold_a_change()
+    _ = log_in("ann").post("/possessions", plan_on("2027-03-11"))
+    expect sign_off(log_in("admin"), 3).int_at("possession_id") == 2
+
+    for (possession_id, stage) in [(1, "provisional"), (1, "confirmed"), (2, "final")] {
+      expect refusal_of([take_change, sign_off_change, add_notice(possession_id, stage, 2)])
+        .contains("reissue_fits_its_change")
+    }
+
+    // Nor can it go ahead of the sign-off, or announce a change that needed none.
+    expect refusal_of([add_notice(1, "final", 2)]).contains("reissue_fits_its_change")
+    expect book(log_in("admin"), "2027-03-24") == 3
+    expect refusal_of([add_notice(3, "final", 4)]).contains("reissue_fits_its_change")
+
+    expect refusal_of([take_change, sign_off_change, add_notice(1, "final", 2)]) == "it was saved"
+  })
+}
+
+test "the database refuses a notice until its due day begins" {
+  with_server(() => {
+    id = book(log_in("admin"), "2028-06-14")
+    notice = add_notice(id, "provisional", none, due_on: "2027-05-29")
+    skip_to("2027-05-28T22:59:58Z")
+    expect refusal_of([notice]).contains("notice_is_not_early")
+    skip_to("2027-05-28T23:00:00Z")
+    expect refusal_of([notice]) == "it was saved"
+  })
+}
+
+test "the database refuses a notice unless the one before it has been issued" {
+  with_server(() => {
+    hold_a_change()  // Another possession's notices don't count.
+    id = book(log_in("admin"), "2028-06-14")
+    first = add_notice(id, "provisional", none)
+    second = add_notice(id, "confirmed", none)
+    third = add_notice(id, "final", none)
+
+    expect refusal_of([second]).contains("no_notice_is_skipped")
+    expect refusal_of([first, third]).contains("no_notice_is_skipped")
+    expect refusal_of([first, third, second]).contains("no_notice_is_skipped")
+    expect refusal_of([first, second, third]) == "it was saved"
   })
 }
