@@ -211,5 +211,22 @@ pub Migrations is db.Schema {
             and earlier.stage = case new.stage when 'final' then 'confirmed' else 'provisional' end)
         """,
     ).ignorable(),
+
+    // Which statuses may follow which. A try's outcome is taken even if the notice wasn't marked as
+    // `sending`, because refusing to record a mail that has gone would have it sent again.
+    db_rules.on_insert("notice_starts_queued", "notice", "new.status = 'queued'").ignorable(),
+    db_rules.on_update(
+      "notice_status_is_in_order",
+      "notice",
+      """
+        (new.status = old.status and new.attempt is not distinct from old.attempt)
+        or (old.status, new.status) in (('queued', 'sending'), ('sending', 'queued'))
+        or (old.status in ('queued', 'sending') and new.status in ('sent', 'unconfirmed', 'refused'))
+        or (old.status in ('unconfirmed', 'refused') and new.status = 'dismissed')
+        or (old.status in ('unconfirmed', 'refused') and new.status = 'queued' and not exists (
+          select 1 from notice later
+          where later.possession_id = new.possession_id and later.id > new.id))
+        """,
+    ).ignorable(),
   ]
 }

@@ -1,6 +1,7 @@
 import sql
 import server/scenarios { anonymous }
 import server/test_db
+import ./delivery { Status }
 import ./scenes {
   add_planner, amend, book, cancel, log_in, plan_on, sign_off, skip_to, stall_scheduler,
   with_server,
@@ -273,5 +274,58 @@ test "the database refuses a notice unless the one before it has been issued" {
     expect refusal_of([first, third]).contains("no_notice_is_skipped")
     expect refusal_of([first, third, second]).contains("no_notice_is_skipped")
     expect refusal_of([first, second, third]) == "it was saved"
+  })
+}
+
+// ## A notice's status
+
+// No job mails this notice, so only the test changes its status.
+fn add_idle_notice() {
+  id = book(log_in("admin"), "2028-06-14")
+  expect refusal_of([add_notice(id, "provisional", none)]) == "it was saved"
+}
+
+fn set_status(status: Status) -> Sql { "update notice set status = {status} where id = 1" }
+
+table path_to(status: Status) -> List<Status> {
+  :queued    => []
+  :dismissed => [:refused, :dismissed]
+  else       => [status]
+}
+
+table may_follow(earlier: Status, later: Status) -> Bool {
+  :queued                  | :sending                          => true
+  :sending                 | :queued                           => true
+  :queued or :sending      | :sent or :unconfirmed or :refused => true
+  :unconfirmed or :refused | :queued or :dismissed             => true
+  _                        | _                                 => earlier == later
+}
+
+test "the database lets a notice's status change only as a try or a planner changes it" {
+  (earlier, later) = (each(Status.all), each(Status.all))
+  with_server(() => {
+    add_idle_notice()
+    expect refusal_of(path_to(earlier).map(set_status)) == "it was saved"
+    expect refusal_of([set_status(later)]).contains(
+      if may_follow(earlier, later) { "it was saved" } else { "notice_status_is_in_order" }
+    )
+  })
+}
+
+test "the database refuses a second try's mark, a stale resend, and a notice that begins as sent" {
+  with_server(() => {
+    add_idle_notice()
+    expect refusal_of(["update notice set status = 'sending', attempt = 'first'"]) == "it was saved"
+    expect refusal_of(["update notice set status = 'sending', attempt = 'second'"])
+      .contains("notice_status_is_in_order")
+
+    expect refusal_of([set_status(:refused), add_notice(1, "confirmed", none)]) == "it was saved"
+    expect refusal_of([set_status(:queued)]).contains("notice_status_is_in_order")
+    expect refusal_of([
+      """
+        insert into notice (possession_id, stage, version, due_on, subject, body, status)
+        values (1, 'final', 1, '2027-02-20', '', '', 'sent')
+        """,
+    ]).contains("notice_starts_queued")
   })
 }

@@ -136,6 +136,9 @@ test "whatever fails, a notice is issued once, never mailed twice, and never los
     } else {
       expect mailed(since).size <= 1 and statuses() == ["unconfirmed"]
     }
+
+    // A job that Postgres refuses is retried, which could hide a rule that's too strict.
+    expect not since.was_logged("broke the rule")
   })
 }
 
