@@ -43,8 +43,56 @@ pub fn run(outgoing: Mailer) {
 
 data Letter is Row { id: Int, status: Status, mail_key: Text, subject: Text, body: Text }
 
+// Whether the relay answered the notice's recipient, or the notice itself, with a code from 500
+// to 599.
+spec fn is_turned_down(sent: mail.SendResult) -> Bool {
+  sent is :rejected(receipt) | :retry(receipt)
+    and receipt.stage is :recipients | :data | :body | :end_of_data
+    and receipt.recipients.any(reply => reply.code / 100 == 5)
+}
+
 // Returns the notice's new status. If this fails, it's tried again.
 fn try_to_send(outgoing: Mailer, notice_id: Str) -> Status {
+  // Only a queued notice is mailed, once, in the words that it was issued with.
+  claim before Mailer.send(_, key, subject, text, _) {
+    Mailer.send never called
+      and last db.one<Letter> returned some(stored)
+      and stored.status == :queued
+      and key == stored.mail_key
+      and subject == stored.subject
+      and text == stored.body
+  }
+
+  // Any other notice keeps its status, except that one which an earlier try marked is unconfirmed.
+  claim every db.one<Letter> returned found {
+    if found is some(stored) and stored.status != :queued {
+      succeeds and result == if stored.status == :sending { :unconfirmed } else { stored.status }
+    }
+  }
+
+  // The relay's answer decides the status. Any other answer leaves the notice to be tried again.
+  claim every Mailer.send returned answer {
+    if is_turned_down(answer) {
+      succeeds and result == :refused
+    } else if answer is :accepted(_) {
+      succeeds and result == :sent
+    } else if answer is :outcome_unknown(_) {
+      succeeds and result == :unconfirmed
+    } else {
+      fails
+    }
+  }
+
+  // With no answer, it's only given up on if it can't be written as a mail.
+  claim every Mailer.send failed problem {
+    if problem is smtp.MessageError(_) { succeeds and result == :refused } else { fails }
+  }
+
+  // A notice that the relay may have isn't put back in the queue.
+  claim before unmark(_, _) {
+    every Mailer.send returned answer { answer is not :accepted(_) | :outcome_unknown(_) }
+  }
+
   letter =
     row.required(db.one<Letter>("select * from {access.notices()} where id = {notice_id}::int8"))
   match letter.status {

@@ -205,3 +205,20 @@ test "a mail isn't completed unless its notice has been marked" {
     expect becomes_true(5s, () => statuses() == ["sent"])
   })
 }
+
+test "a try that another has overtaken doesn't complete its mail, or lift the other's mark" {
+  with_server(() => {
+    kill()
+    listen_at("first", 2525)
+    start(["SMTP=127.0.0.1:2525"])
+    _ = book(log_in("admin"), soon)
+    for reply in ["220 relay", "250 hello", "250 sender", "250 recipient"] {
+      _ = write("first", "{reply}\r\n", 5s)
+    }
+
+    execute("update notice set status = 'sending', attempt = 'another'")
+    heard = write("first", "354 go on\r\n", 2m)[0]
+    expect heard.is_closed() and not heard.body.contains("\r\n.\r\n")
+    expect becomes_true(15m, () => statuses() == ["unconfirmed"])
+  })
+}

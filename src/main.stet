@@ -20,6 +20,9 @@ import ./scheduler
 // A notice is only issued together with the possession that the rules in lifecycle.stet left.
 claim never uses notices.issue except [scheduler.save]
 
+// And it's only mailed by the function that checks its status first.
+claim never uses Mailer.send except [delivery.try_to_send]
+
 fn add_routes(edit router: http.Router<Text>, outgoing: Mailer) {
   from outgoing
 
