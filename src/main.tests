@@ -40,6 +40,30 @@ fn notices() -> List<Text> {
   column("select stage || ' ' || due_on from notice order by id")
 }
 
+// The notices that a change sets off, by NOTES.md. `before` has those that have been issued.
+fn Model.set_off_by(
+  self,
+  date: Date,
+  cancels: Bool,
+  is_signed: Bool,
+  before: [Text],
+) -> List<Text> {
+  var issued = lead_weeks.filter(((_, weeks)) => {
+    was_to_come = @starts_on is not some(old_date) or weeks_before(old_date, weeks).is_after(@today)
+    was_to_come and not cancels and not weeks_before(date, weeks).is_after(@today)
+  })
+
+  has_moved = @starts_on.map(old_date => weeks_before(old_date, 0)) != weeks_before(date, 0)
+  furthest = lead_weeks.last_where(((stage, _)) => before.any(notice => notice.starts_with(stage)))
+  if is_signed {
+    issued.push_unique(("final", 2))
+  } else if (cancels or has_moved) and issued.is_empty() and furthest is some(notice) {
+    issued.push(notice)
+  }
+
+  issued.map(((stage, weeks)) => "{stage} {weeks_before(date, weeks)}")
+}
+
 fn Model.pass(edit self, days: Int) {
   var expected = notices()
   last_day = @today
@@ -74,7 +98,8 @@ fn Model.change(edit self, date: Date, cancels: Bool, is_approved: Bool) {
     return
   }
 
-  if @is_frozen or @is_past_freeze(date) {
+  is_signed = @is_frozen or @is_past_freeze(date)
+  if is_signed {
     expect reply.status() == 202
     id = reply.int_at("id")
     expect sign_off(ann, id).status() == 403 and notices() == before
@@ -92,6 +117,12 @@ fn Model.change(edit self, date: Date, cancels: Bool, is_approved: Bool) {
     expect reply.status() == if @revision == 0 { 201 } else { 200 }
     @id = reply.int_at("id")
   }
+
+  expect notices() == before + @set_off_by(date, cancels, is_signed, before)
+  subjects = column("select subject from notice order by id")
+  expect subjects[before.size..].all(subject => {
+    if cancels { subject.starts_with("CANCELED") } else { subject.ends_with("(Line {@revision})") }
+  })
 
   (@starts_on, @is_canceled, @revision) = (date, cancels, @revision + 1)
 }
@@ -162,6 +193,20 @@ test "a possession that's moved back and forth across its freeze follows the spe
     :cancel(true),
     :plan(50, true),
     :pass(45),
+  ])
+}
+
+test "a possession that's changed again and again before its freeze follows the spec" {
+  play(120, [
+    :plan(113, true),  // No notice has gone yet.
+    :pass(30),
+    :plan(84, true),  // It stays in its week.
+    :plan(40, true),
+    :plan(120, true),
+    :pass(40),
+    :plan(100, true),  // The confirmed notice is the furthest, though not the latest.
+    :plan(70, true),
+    :cancel(true),
   ])
 }
 

@@ -56,6 +56,44 @@ test "a change after the freeze waits for a second planner, and is then reissued
   })
 }
 
+test "a signer sees the change that they'd sign off, and can't sign once they're disabled" {
+  with_server(() => {
+    (ann, bo, id) = (add_planner("ann"), add_planner("bo"), frozen_possession())
+    change = pending_id(amend(ann, id, revision: 1, plan_on("2027-03-25", "Down Main")))
+    shown = bo.get("/changes/{change}")
+    expect bo.get("/changes/{change + 1}").status() == 404
+
+    admin = log_in("admin")
+    bo_id = admin.get("/planners").text_at("items.2.id")
+    expect admin.post("/planners/{bo_id}/disable", "").status() == 204
+    expect sign_off(bo, change).status() == 401 and notices_of(id) == usual_notices
+
+    expect sign_off(admin, change).status() == 200
+    expect admin.get("/possessions/{id}").json_at("plan") == shown.json_at("change.plan")
+  })
+}
+
+test "a change that races the final notice is either in it or held for a sign-off" {
+  set_time_limit(5m)
+  moment = each("2027-03-05T23:59:59.990Z", "2027-03-05T23:59:59.999Z", "2027-03-06T00:00:00Z")
+  with_server(() => {
+    planner = log_in("admin")
+    id = book(planner, "2027-03-24")
+    wait(5s)
+    skip_to(moment)
+    status = simulate(
+      only: [],
+      () => amend(planner, id, revision: 1, plan_on("2027-03-24", "Down Main")).status(),
+    )
+    expect status is 200 | 202
+
+    line = if status == 200 { "Down Main" } else { "Up Main" }
+    expect becomes_true(5s, () => notices_of(id) == usual_notices)
+    expect planner.get("/notices/3").text_at("subject").ends_with("({line})")
+    expect planner.get("/possessions/{id}").text_at("plan.line") == line
+  })
+}
+
 test "a cancellation after the freeze needs a sign-off too" {
   with_server(() => {
     (ann, id) = (add_planner("ann"), frozen_possession())
