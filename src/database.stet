@@ -185,30 +185,23 @@ pub Migrations is db.Schema {
     db_rules.on_delete("change_is_kept", "change", "false").ignorable(),
     db_rules.on_delete("notice_is_kept", "notice", "false").ignorable(),
 
-    // Neither row can be edited afterward, so it's enough to check a notice as it's issued.
-    db_rules.on_insert(
-      "reissue_fits_its_change",
-      "notice",
+    // A change has a final notice as its reissue if it was signed off, and not otherwise.
+    db_rules.always(
+      "sign_off_has_final_reissue",
+      "change",
       """
-        new.change_id is null or exists (
-          select 1 from change
-          where change.id = new.change_id and change.possession_id = new.possession_id
-            and change.status = case new.stage when 'final' then 'signed_off' else 'saved' end)
+        (status = 'signed_off') = exists (
+          select 1 from notice
+          where notice.change_id = change.id and notice.possession_id = change.possession_id
+            and notice.stage = 'final')
         """,
     ).ignorable(),
-    db_rules.on_insert(
+    db_rules.drop("signed_off_change_is_reissued").ignorable(),
+    db.step(
       "notice_is_not_early",
-      "notice",
-      "new.change_id is not null or new.due_on <= (now() at time zone 'Europe/London')::date",
-    ).ignorable(),
-    db_rules.on_insert(
-      "no_notice_is_skipped",
-      "notice",
       """
-        new.stage = 'provisional' or exists (
-          select 1 from notice earlier
-          where earlier.possession_id = new.possession_id and earlier.id < new.id
-            and earlier.stage = case new.stage when 'final' then 'confirmed' else 'provisional' end)
+        alter table notice add constraint notice_is_not_early
+          check (change_id is not null or due_on <= (issued_at at time zone 'Europe/London')::date)
         """,
     ).ignorable(),
 
@@ -222,10 +215,7 @@ pub Migrations is db.Schema {
         (new.status = old.status and new.attempt is not distinct from old.attempt)
         or (old.status, new.status) in (('queued', 'sending'), ('sending', 'queued'))
         or (old.status in ('queued', 'sending') and new.status in ('sent', 'unconfirmed', 'refused'))
-        or (old.status in ('unconfirmed', 'refused') and new.status = 'dismissed')
-        or (old.status in ('unconfirmed', 'refused') and new.status = 'queued' and not exists (
-          select 1 from notice later
-          where later.possession_id = new.possession_id and later.id > new.id))
+        or (old.status in ('unconfirmed', 'refused') and new.status in ('queued', 'dismissed'))
         """,
     ).ignorable(),
   ]

@@ -48,7 +48,7 @@ test "the database refuses a write that breaks a rule" {
     expect refusal_of([
       "update change set status = 'signed_off', decided_by = author_id where id = 2",
     ]).contains("signer_is_not_author")
-    expect refusal_of([take_change, sign_off_change]).contains("signed_off_change_is_reissued")
+    expect refusal_of([take_change, sign_off_change]).contains("sign_off_has_final_reissue")
     expect refusal_of(["update possession set reached = null"]).contains("freeze_is_for_good")
     expect refusal_of(["update change set decided_at = null where id = 1"])
       .contains("decision_is_final")
@@ -239,13 +239,13 @@ test "the database takes only a final notice of the same possession as a sign-of
 
     for (possession_id, stage) in [(1, "provisional"), (1, "confirmed"), (2, "final")] {
       expect refusal_of([take_change, sign_off_change, add_notice(possession_id, stage, 2)])
-        .contains("reissue_fits_its_change")
+        .contains("sign_off_has_final_reissue")
     }
 
     // Nor can it go ahead of the sign-off, or announce a change that needed none.
-    expect refusal_of([add_notice(1, "final", 2)]).contains("reissue_fits_its_change")
+    expect refusal_of([add_notice(1, "final", 2)]).contains("sign_off_has_final_reissue")
     expect book(log_in("admin"), "2027-03-24") == 3
-    expect refusal_of([add_notice(3, "final", 4)]).contains("reissue_fits_its_change")
+    expect refusal_of([add_notice(3, "final", 4)]).contains("sign_off_has_final_reissue")
 
     expect refusal_of([take_change, sign_off_change, add_notice(1, "final", 2)]) == "it was saved"
   })
@@ -259,21 +259,6 @@ test "the database refuses a notice until its due day begins" {
     expect refusal_of([notice]).contains("notice_is_not_early")
     skip_to("2027-05-28T23:00:00Z")
     expect refusal_of([notice]) == "it was saved"
-  })
-}
-
-test "the database refuses a notice unless the one before it has been issued" {
-  with_server(() => {
-    hold_a_change()  // Another possession's notices don't count.
-    id = book(log_in("admin"), "2028-06-14")
-    first = add_notice(id, "provisional", none)
-    second = add_notice(id, "confirmed", none)
-    third = add_notice(id, "final", none)
-
-    expect refusal_of([second]).contains("no_notice_is_skipped")
-    expect refusal_of([first, third]).contains("no_notice_is_skipped")
-    expect refusal_of([first, third, second]).contains("no_notice_is_skipped")
-    expect refusal_of([first, second, third]) == "it was saved"
   })
 }
 
@@ -312,19 +297,17 @@ test "the database lets a notice's status change only as a try or a planner chan
   })
 }
 
-test "the database refuses a second try's mark, a stale resend, and a notice that begins as sent" {
+test "the database refuses a second try's mark, and a notice that begins as sent" {
   with_server(() => {
     add_idle_notice()
     expect refusal_of(["update notice set status = 'sending', attempt = 'first'"]) == "it was saved"
     expect refusal_of(["update notice set status = 'sending', attempt = 'second'"])
       .contains("notice_status_is_in_order")
 
-    expect refusal_of([set_status(:refused), add_notice(1, "confirmed", none)]) == "it was saved"
-    expect refusal_of([set_status(:queued)]).contains("notice_status_is_in_order")
     expect refusal_of([
       """
         insert into notice (possession_id, stage, version, due_on, subject, body, status)
-        values (1, 'final', 1, '2027-02-20', '', '', 'sent')
+        values (1, 'confirmed', 1, '2027-02-20', '', '', 'sent')
         """,
     ]).contains("notice_starts_queued")
   })
