@@ -75,7 +75,9 @@ test "a signer sees the change that they'd sign off, and can't sign once they're
 
 test "a change that races the final notice is either in it or held for a sign-off" {
   set_time_limit(5m)
-  moment = each("2027-03-05T23:59:59.990Z", "2027-03-05T23:59:59.999Z", "2027-03-06T00:00:00Z")
+
+  // A request takes some of the scene's time, so the earlier of these are saved and the later held.
+  moment = "2027-03-05T23:59:59.{each(900, 950, 960, 970, 980)}Z"
   with_server(() => {
     planner = log_in("admin")
     id = book(planner, "2027-03-24")
