@@ -70,6 +70,11 @@ fn try_to_send(outgoing: Mailer, notice_id: Str) -> Status {
     }
   }
 
+  // A queued notice isn't settled without being offered to the relay.
+  claim if succeeds {
+    Mailer.send called or any db.one<Letter> returned some(stored) { stored.status != :queued }
+  }
+
   // The relay's answer decides the status. Any other answer leaves the notice to be tried again.
   claim every Mailer.send returned answer {
     if is_turned_down(answer) {

@@ -19,6 +19,7 @@ import ./scheduler
 
 // A notice is only issued together with the possession that the rules in lifecycle.stet left.
 claim never uses notices.issue except [scheduler.save]
+claim never uses scheduler.save except [scheduler.issue_due, scheduler.apply]
 
 // And it's only mailed by the function that checks its status first.
 claim never uses Mailer.send except [delivery.try_to_send]

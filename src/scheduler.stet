@@ -35,6 +35,7 @@ fn issue_due(edit tx: Tx, stored: Stored, day: Day) -> Stored {
 
   claim if succeeds {
     last Possession.take_due(taken, day) returned due
+      and save.calls.size == 1
       and save(before: stored, possession: taken, issues: Issues { due, reissue: none }) returned _
   }
 
@@ -54,7 +55,8 @@ pub fn apply(
 ) -> Stored {
   // No change overtakes a notice that's due.
   claim before Possession.apply(possession, _, _, _) {
-    found.possession.revision == 0 or not possession.is_behind(day)
+    found.possession.revision == 0
+      or (last issue_due(_, found, day) returned caught_up and possession == caught_up.possession)
   }
 
   // It ends by saving just what the rules made of this change.
@@ -70,6 +72,8 @@ pub fn apply(
         and cause == change_id
     }
   }
+
+  claim if succeeds { save.calls.size == issue_due.calls.size + 1 }
 
   // A notice that fell due a moment ago goes first, and shows the plan as it was.
   stored = if found.possession.revision > 0 { issue_due(edit tx, found, day) } else { found }
