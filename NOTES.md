@@ -8,6 +8,8 @@
 5. Every signed-off change is followed by one reissue.
 6. Each version of a notice is published once, even if its job is retried. It's never mailed twice unless a planner asks.
 7. A notice that the relay turns down shows as refused, and never holds back a later one.
+8. A change's plan can't be edited once it's proposed, nor a notice's words once it's issued, and neither is ever deleted.
+9. A notice that's `sent` or `dismissed` stays so.
 
 ## Other rules
 - The lead times are 12 weeks for the provisional notice, 6 for the confirmed one and 2 for the final one.
