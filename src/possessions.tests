@@ -1,5 +1,5 @@
 import server/scenarios { anonymous }
-import ./scenes { log_in, plan_on, with_server }
+import ./scenes { log_in, plan_on, skip_to, with_server }
 
 with scenarios
 
@@ -37,6 +37,18 @@ test "a possession shows its railway week, and when its notices are due" {
     expect shown.json_at("notices_due_on")
       == `{"provisional":"2027-03-20","confirmed":"2027-05-01","final":"2027-05-29"}`
     expect planner.get("/possessions/{id + 1}").status() == 404
+  })
+}
+
+test "a possession shows as frozen from the midnight that its freeze begins" {
+  with_server(() => {
+    id = scenes.book(log_in("admin"), "2027-06-16")
+    skip_to("2027-05-28T22:59:55Z")
+    planner = log_in("admin")
+    expect planner.get("/possessions/{id}").json_at("is_frozen") == "false"
+
+    skip_to("2027-05-28T23:00:00Z")
+    expect planner.get("/possessions/{id}").json_at("is_frozen") == "true"
   })
 }
 
