@@ -1,5 +1,6 @@
-import server/scenarios { anonymous }
-import ./scenes { log_in, plan_on, skip_to, with_server }
+import time { Date }
+import server/scenarios { anonymous, wait }
+import ./scenes { execute, log_in, plan_on, skip_to, stall_scheduler, with_server }
 
 with scenarios
 
@@ -49,6 +50,41 @@ test "a possession shows as frozen from the midnight that its freeze begins" {
 
     skip_to("2027-05-28T23:00:00Z")
     expect planner.get("/possessions/{id}").json_at("is_frozen") == "true"
+  })
+}
+
+type DayOfJune = Int where 1 <= it <= 30
+type DaysBefore = Int where -7 <= it <= 45
+
+test "a possession shows as frozen just when a change is held, however late the scheduler is" (
+  day: DayOfJune,
+  days_before: DaysBefore,
+  is_canceled: Bool,
+) {
+  set_time_limit(5m)
+  starts_on = Date { year: 2027, month: 6, day }
+  today = starts_on.plus_days(-days_before) else panic("a test's dates are near")
+  with_server(() => {
+    id = scenes.book(log_in("admin"), "{starts_on}")
+    if is_canceled {
+      expect scenes.cancel(log_in("admin"), id, revision: 1).status() == 200
+    }
+
+    stall_scheduler()
+    skip_to("{today}T12:00:00Z")
+
+    planner = log_in("admin")
+    shown = planner.get("/possessions/{id}")
+    expect planner.get("/possessions").json_at("items.0") == shown.body
+
+    // Nothing that it shows was waiting for the scheduler.
+    execute("update possession set next_due_at = now()")
+    wait(3s)
+    expect planner.get("/possessions/{id}").body == shown.body
+
+    plan = plan_on("{starts_on}", "Down Main")
+    is_held = scenes.amend(planner, id, shown.int_at("revision"), plan).status() == 202
+    expect shown.json_at("is_frozen") == "{is_held}"
   })
 }
 
