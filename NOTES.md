@@ -21,7 +21,7 @@
 - Notices that are overdue, after a late booking or an outage, go out at once and in order. They keep their own due dates.
 - Before the freeze, a change within the same week waits for the next notice. A cancellation or a move to another week reissues the furthest notice that has gone out, unless the move makes a notice overdue, which then goes instead.
 - After a move to another week, each notice whose new due day is still to come goes out on that day, as a new version if it has gone before.
-- A frozen possession stays frozen, however far it's put off.
+- A frozen possession stays frozen, however far it's put off. One that's canceled before its freeze never becomes frozen.
 - If a signed-off change is what makes the final notice due, as with a late booking, one final notice serves as both that and the reissue.
 - A possession has at most one pending change, and takes no other until that's decided. A pending change doesn't expire, even if its author is disabled.
 - A cancellation is final, and an amendment that changes nothing is refused.

@@ -88,6 +88,9 @@ pub fn Possession.take_due(edit self, today: Day) -> List<Stage> {
   claim @is_frozen() == ((old self).is_frozen() or result.has(:final))
   claim @revision == old @revision and @plan == old @plan and @is_canceled == old @is_canceled
 
+  // The freeze doesn't wait for this: the day has already said whether it's frozen.
+  claim @is_frozen() == (old self).is_frozen_on(today)
+
   week = @plan.week()
   var due = List<Stage>()
   for stage in Stage.all {
@@ -117,16 +120,20 @@ pub type Refusal = canceled | out_of_date | unchanged | needs_sign_off | own_cha
 // The notices that a change sets off: those that it makes overdue, and then a reissue.
 pub data Issues { due: List<Stage>, reissue: Stage? }
 
-// It stays frozen even if it's then moved to a later week.
-pub fn Possession.is_frozen(self) -> Bool {
+// Whether its final notice has frozen it. It stays so even if it's then moved to a later week.
+fn Possession.is_frozen(self) -> Bool {
   claim result == @has_issued(:final)
 
   @reached == :final
 }
 
-// Goes by the dates too, so that the freeze doesn't wait for the final notice to be issued.
+// Goes by the date too, so that the freeze doesn't wait for the final notice to be issued.
+pub fn Possession.is_frozen_on(self, today: Day) -> Bool {
+  @is_frozen() or (not @is_canceled and today >= Stage.final.due_day(@plan.week()))
+}
+
 pub fn Possession.needs_sign_off(self, change: Change, today: Day) -> Bool {
-  @is_frozen() or today >= Stage.final.due_day(min(@plan.week(), change.plan.week()))
+  @is_frozen_on(today) or today >= Stage.final.due_day(change.plan.week())
 }
 
 // Why this change can't be made, whoever signs it off.

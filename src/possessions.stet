@@ -8,7 +8,7 @@ import server/owned
 import server/row_ids { Id }
 import server/verbs { Verbs }
 import ./access { Possessions }
-import ./calendar { Stage }
+import ./calendar { Day, Stage }
 import ./changes
 import ./lifecycle { Change }
 import ./plans { Plan }
@@ -18,8 +18,8 @@ pub fn add_routes(edit router: http.Router<Text>) {
   router.change("POST /possessions", book)
   router.change("PUT /possessions/:id", amend)
   router.change("POST /possessions/:id/cancel", cancel)
-  router.read("GET /possessions", list)
-  router.read("GET /possessions/:id", show)
+  router.query("GET /possessions", list)
+  router.query("GET /possessions/:id", show)
 }
 
 data DueDays is Json { provisional: Date, confirmed: Date, final: Date }
@@ -36,7 +36,7 @@ data View is Json {
 
 View is row_ids.Searchable { skip plan, notices_due_on }
 
-fn view(stored: Stored) -> View {
+fn view(stored: Stored, today: Day) -> View {
   plan = stored.possession.plan
   week = plan.week()
   View {
@@ -44,7 +44,7 @@ fn view(stored: Stored) -> View {
     revision: stored.possession.revision,
     plan,
     is_canceled: stored.possession.is_canceled,
-    is_frozen: stored.possession.is_frozen(),
+    is_frozen: stored.possession.is_frozen_on(today),
     week_starts_on: calendar.date_of(week),
     notices_due_on: DueDays {
       provisional: calendar.date_of(Stage.provisional.due_day(week)),
@@ -69,7 +69,10 @@ Answer is http.Reply {
 
 fn submit(edit tx: Tx, found: Stored?, change: Change) -> Answer {
   match changes.submit(edit tx, found, change) {
-    :saved(stored) => if found is none { :booked(view(stored)) } else { :changed(view(stored)) }
+    :saved(stored) => {
+      shown = view(stored, scheduler.today(edit tx))
+      if found is none { :booked(shown) } else { :changed(shown) }
+    }
     :pending(record) => :pending(record)
   }
 }
@@ -110,11 +113,13 @@ fn cancel(planner: SignedIn<Text>, edit tx: Tx, id: Int, wanted: Cancellation) -
   submit(edit tx, stored, change)
 }
 
-fn list(_: SignedIn<Text>, paging: owned.Wanted<100>) -> Page<View> {
-  page = db.page<Stored>(access.possessions(), "id", paging.page())
-  Page { items: page.items.map(view), next: page.next }
+fn list(_: SignedIn<Text>, edit tx: Tx, paging: owned.Wanted<100>) -> Page<View> {
+  page = tx.page<Stored>(access.possessions(), "id", paging.page())
+  today = scheduler.today(edit tx)
+  Page { items: page.items.map(stored => view(stored, today)), next: page.next }
 }
 
-fn show(_: SignedIn<Text>, id: Int) -> View {
-  view(error.found(db.find<Stored>(access.possessions(), id)))
+fn show(_: SignedIn<Text>, edit tx: Tx, id: Int) -> View {
+  stored = error.found(tx.find<Stored>(access.possessions(), id))
+  view(stored, scheduler.today(edit tx))
 }
