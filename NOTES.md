@@ -1,5 +1,11 @@
 # Notes
 
+## Open questions
+- **Should one admin be able to disable another?** Nobody can disable an admin, so one who leaves can still sign off changes and invite people. The way round it is to take over their mailbox and reset their password. The alternative is to let any other admin disable them, and then a stolen admin account could shut out the rest.
+- **May an admin be trusted not to sign off their own change?** An admin who invites a second address of their own, such as `admin+2@example.com`, can sign off with it, and the record shows two planners. The alternative is for a second planner to approve each invitation, once there is one.
+- **Should a pending change lapse?** It never does, even if its author is disabled. A forgotten proposal to bring a September possession forward to March can be signed off in August, and then a final notice with the March dates replaces the right one. The alternative is to refuse a sign-off once the proposed start has passed, unless it had passed when the change was proposed.
+- **Should a planner be able to give up on a notice that's waiting?** If the relay keeps answering one notice with a code from 400 to 499, that possession's final notice or cancellation waits behind it for as long as that lasts, and `dismiss` is refused. The alternative is to let a planner dismiss a `queued` notice, which readers would then never get.
+
 ## What must always hold
 1. A date's railway week starts on the Saturday on or before it.
 2. A notice is due exactly its lead time in weeks before the possession's week. It goes out on that day, and not before.
