@@ -1,21 +1,20 @@
 # Notes
 
 ## Open questions
-- **Should one admin be able to disable another?** Nobody can disable an admin, so one who leaves can still sign off changes and invite people. The way round it is to take over their mailbox and reset their password. The alternative is to let any other admin disable them, and then a stolen admin account could shut out the rest.
-- **May an admin be trusted not to sign off their own change?** An admin who invites a second address of their own, such as `admin+2@example.com`, can sign off with it, and the record shows two planners. The alternative is for a second planner to approve each invitation, once there is one.
 - **Should a pending change lapse?** It never does, even if its author is disabled. A forgotten proposal to bring a September possession forward to March can be signed off in August, and then a final notice with the March dates replaces the right one. The alternative is to refuse a sign-off once the proposed start has passed, unless it had passed when the change was proposed.
-- **Should a planner be able to give up on a notice that's waiting?** If the relay keeps answering one notice with a code from 400 to 499, that possession's final notice or cancellation waits behind it for as long as that lasts, and `dismiss` is refused. The alternative is to let a planner dismiss a `queued` notice, which readers would then never get.
 
 ## What must always hold
 1. A date's railway week starts on the Saturday on or before it.
 2. A notice is due exactly its lead time in weeks before the possession's week. It goes out on that day, and not before.
-3. No notice is skipped: the provisional one goes first, then the confirmed one, then the final one.
+3. No notice is skipped: the provisional one is issued first, then the confirmed one, then the final one. The service never gives up on one by itself.
 4. No change after the freeze is saved without a sign-off by someone other than its author.
 5. Every signed-off change is followed by one reissue.
 6. Each version of a notice is published once, even if its job is retried. It's never mailed twice unless a planner asks.
 7. A notice that the relay turns down shows as refused, and never holds back a later one.
 8. A change's plan can't be edited once it's proposed, nor a notice's words once it's issued, and neither is ever deleted.
 9. A notice that's `sent` or `dismissed` stays so.
+10. A notice is never mailed after it's been dismissed, and a possession's latest notice is never dismissed while it's waiting to go.
+11. There's always an enabled admin.
 
 ## Other rules
 - The lead times are 12 weeks for the provisional notice, 6 for the confirmed one and 2 for the final one.
@@ -35,4 +34,6 @@
 - A line's name has up to 200 characters. Mileages run from 0m 00ch to 9999m 79ch, with the lower one first, and times from 1970 to 9998.
 - The step that a reply answers decides whether it's about the notice. A reply to `DATA` is. So is one to `RCPT`, even if its words blame the login or the sender's address.
 - A notice can't be resent once a later one has been issued for its possession.
+- A `queued` notice can be dismissed once a later one has been issued for its possession, and the next is then tried within a minute. One that's `sending` can't be.
+- An admin may disable or enable any planner but themselves, even another admin. A restart enables nobody.
 - Every planner can see and change every possession. An admin is a planner too, and is trusted to invite each person only once.
