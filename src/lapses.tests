@@ -1,0 +1,54 @@
+// What becomes of a pending change whose time runs out before anyone decides it.
+import server/scenarios { Reply, becomes_true, checkpoint }
+import ./scenes {
+  add_planner, amend, book, log_in, mailed, notices_of, plan_on, sign_off, skip_to, with_server,
+}
+
+with scenarios
+
+// From 01:00 to 06:00 UTC.
+fn night_of(day: Str) -> Text { plan_on(day).replace("T05:30", "T06:00") }
+
+fn is_lapsed(reply: Reply) -> Bool { reply.status() == 409 and reply.text_at("code") == "lapsed" }
+
+// Ann books possession 1 for this day, in January.
+fn begin_with(day: Str) {
+  skip_to("2027-01-07T09:00:00Z")
+  _ = add_planner("bo")
+  expect add_planner("ann").post("/possessions", night_of(day)).status() == 201
+}
+
+// Change 2 would bring a September possession forward to March 10.
+fn propose_march() {
+  begin_with("2027-09-15")
+  skip_to("2027-03-01T09:00:00Z")
+  expect amend(log_in("ann"), 1, revision: 1, night_of("2027-03-10")).status() == 202
+}
+
+test "a forgotten change can't be signed off, and the possession keeps its notices" {
+  with_server(() => {
+    propose_march()
+    skip_to("2027-08-02T09:00:00Z")
+    expect becomes_true(5s, () => notices_of(1) == ["provisional 1", "confirmed 1"])
+
+    (ann, bo) = (log_in("ann"), log_in("bo"))
+    own = sign_off(ann, 2)
+    expect own.status() == 403 and own.text_at("code") == "own_change"
+    expect is_lapsed(sign_off(bo, 2))
+    expect bo.get("/changes/2").text_at("status") == "pending"
+    expect bo.get("/possessions/1").int_at("revision") == 1
+    expect amend(bo, 1, revision: 1, night_of("2027-09-16")).text_at("code") == "change_pending"
+
+    expect bo.post("/changes/2/reject", "").status() == 200
+    expect sign_off(bo, 2).text_at("code") == "not_pending"
+    expect becomes_true(5s, () => bo.get("/notices?status=sent").int_at("items.size") == 2)
+
+    since = checkpoint()
+    skip_to("2027-08-28T00:00:00Z")
+    expect becomes_true(
+      5s,
+      () => mailed(since) == ["Possession 1: final notice, version 1 (Up Main)"],
+    )
+    expect since.outgoing_calls("MAIL")[0].contains("Wed 2027-09-15 02:00 BST")
+  })
+}
