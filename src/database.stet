@@ -218,5 +218,15 @@ pub Migrations is db.Schema {
         or (old.status in ('unconfirmed', 'refused') and new.status in ('queued', 'dismissed'))
         """,
     ).ignorable(),
+
+    // A booking or an amendment whose time ran out while it waited can only be rejected.
+    db_rules.on_update(
+      "lapsed_change_is_not_signed_off",
+      "change",
+      """
+        new.status = 'rejected' or old.is_canceled
+        or old.ends_at <= old.proposed_at or now() < old.ends_at
+        """,
+    ).ignorable(),
   ]
 }

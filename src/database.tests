@@ -163,6 +163,18 @@ test "the database refuses to undo a signed-off change, or a cancellation" {
   })
 }
 
+test "the database refuses a sign-off once the change's time has run out" {
+  (now, outcome) = each(
+    ("2027-03-10T05:29:58Z", "it was saved"),
+    ("2027-03-10T05:30:00Z", "lapsed_change_is_not_signed_off"),
+  )
+  with_server(() => {
+    hold_a_change()
+    skip_to(now)
+    expect refusal_of([take_change, sign_off_change, add_notice(1, "final", 2)]).contains(outcome)
+  })
+}
+
 // ## What can't be edited
 
 test "the database refuses to edit or remove a pending change, even as it's decided" {

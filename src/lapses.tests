@@ -1,7 +1,9 @@
 // What becomes of a pending change whose time runs out before anyone decides it.
-import server/scenarios { Reply, becomes_true, checkpoint }
+import time
+import server/scenarios { Reply, becomes_true, checkpoint, wait }
 import ./scenes {
-  add_planner, amend, book, log_in, mailed, notices_of, plan_on, sign_off, skip_to, with_server,
+  add_planner, amend, book, cancel, column, log_in, mailed, notices_of, plan_on, sign_off, skip_to,
+  with_server,
 }
 
 with scenarios
@@ -50,5 +52,57 @@ test "a forgotten change can't be signed off, and the possession keeps its notic
       () => mailed(since) == ["Possession 1: final notice, version 1 (Up Main)"],
     )
     expect since.outgoing_calls("MAIL")[0].contains("Wed 2027-09-15 02:00 BST")
+  })
+}
+
+// A change to March 10. A move is judged by the night that it's to, and not the one that it's from.
+table Kind     | is_from: Str {
+  booking      | "2027-09-15"
+  advance      | "2027-09-15"
+  postponement | "2027-03-03"
+  cancellation | "2027-03-10"
+}
+
+// Counted from the end of the work on March 10.
+type Hour = Int where -8 <= it <= 8
+
+fn skip_to_hour(hour: Hour) {
+  skip_to("{(time.parse("2027-03-10T06:00:00Z") else panic("it's a time")) + 1h * hour}")
+}
+
+fn saved_rows() -> List<Text> {
+  column("select possession::text from possession order by id")
+    + column("select change::text from change order by id")
+    + column("select subject from notice order by id")
+}
+
+test "a change is saved just if its time didn't run out while it waited" (
+  kind: Kind,
+  one: Hour,
+  other: Hour,
+) {
+  set_time_limit(5m)
+  (proposed, signed) = (min(one, other), max(one, other))
+  with_server(() => {
+    begin_with(kind.is_from)
+    skip_to_hour(proposed)
+    held = match kind {
+      :booking => log_in("ann").post("/possessions", night_of("2027-03-10"))
+      :advance | :postponement => amend(log_in("ann"), 1, revision: 1, night_of("2027-03-10"))
+      :cancellation => cancel(log_in("ann"), 1, revision: 1)
+    }
+
+    expect held.status() == 202
+    wait(3s)
+    if signed > proposed { skip_to_hour(signed) }
+
+    before = saved_rows()
+    reply = sign_off(log_in("bo"), 2)
+    if kind != :cancellation and proposed < 0 <= signed {
+      expect saved_rows() == before and is_lapsed(reply)
+    } else {
+      expect reply.status() == 200
+      expect column("select stage from notice where change_id = 2") == ["final"]
+    }
   })
 }
