@@ -1,8 +1,5 @@
 # Notes
 
-## Open questions
-- **Should a pending change lapse?** It never does, even if its author is disabled. A forgotten proposal to bring a September possession forward to March can be signed off in August, and then a final notice with the March dates replaces the right one. The alternative is to refuse a sign-off once the proposed start has passed, unless it had passed when the change was proposed.
-
 ## What must always hold
 1. A date's railway week starts on the Saturday on or before it.
 2. A notice is due exactly its lead time in weeks before the possession's week. It goes out on that day, and not before.
@@ -15,6 +12,7 @@
 9. A notice that's `sent` or `dismissed` stays so.
 10. A notice is never mailed after it's been dismissed, and a possession's latest notice is never dismissed while it's waiting to go.
 11. There's always an enabled admin.
+12. A booking or amendment whose time ran out while it waited is never saved.
 
 ## Other rules
 - The lead times are 12 weeks for the provisional notice, 6 for the confirmed one and 2 for the final one.
@@ -28,7 +26,8 @@
 - After a move to another week, each notice whose new due day is still to come goes out on that day, as a new version if it has gone before.
 - A frozen possession stays frozen, however far it's put off. One that's canceled before its freeze never becomes frozen.
 - If a signed-off change is what makes the final notice due, as with a late booking, one final notice serves as both that and the reissue.
-- A possession has at most one pending change, and takes no other until that's decided. A pending change doesn't expire, even if its author is disabled.
+- A possession has at most one pending change, and takes no other until that's decided. It makes no difference if its author is disabled.
+- A pending booking or amendment lapses at its plan's `ends_at`, unless that had already come when it was proposed. A cancellation never lapses. A sign-off is refused as `not_pending` or `own_change` before it's refused as `lapsed`.
 - A cancellation is final, and an amendment that changes nothing is refused.
 - Possessions may overlap, and may be in the past, though a past one needs a sign-off.
 - A line's name has up to 200 characters. Mileages run from 0m 00ch to 9999m 79ch, with the lower one first, and times from 1970 to 9998.

@@ -82,13 +82,19 @@ fn add_record(edit tx: Tx, possession_id: Int?, change: Change, status: Status) 
 
 fn sign_off(signer: SignedIn<Text>, edit tx: Tx, id: Int) -> Record {
   record = find_pending(edit tx, id)
+  now = scheduler.now(edit tx)
+
+  // Its author is refused below, with `own_change`.
+  if signer.id != record.change.author_id and record.change.has_lapsed(record.proposed_at, now) {
+    fail error.conflict("Its time ran out while it waited, so reject it.", code: "lapsed")
+  }
+
   stored = match record.possession_id {
     some(known) => row.required(tx.find_for_update<Stored>(access.possessions(), known))
     none => scheduler.add(edit tx, Possession(record.change.plan))
   }
 
-  today = scheduler.today(edit tx)
-  _ = apply(edit tx, stored, record, signer.id, today)
+  _ = apply(edit tx, stored, record, signer.id, calendar.day_at(now))
   decide(edit tx, id, stored.id, :signed_off, signer)
 }
 

@@ -55,6 +55,51 @@ test "a forgotten change can't be signed off, and the possession keeps its notic
   })
 }
 
+test "a change can be signed off until its plan ends, and proposed afresh once it has lapsed" {
+  is_in_time = each(true, false)
+  with_server(() => {
+    propose_march()
+    since = checkpoint()
+    skip_to(if is_in_time { "2027-03-10T05:59:00Z" } else { "2027-03-10T06:00:00Z" })
+    (ann, bo) = (log_in("ann"), log_in("bo"))
+    if is_in_time {
+      expect sign_off(bo, 2).status() == 200
+    } else {
+      expect is_lapsed(sign_off(bo, 2)) and notices_of(1).is_empty()
+      expect ann.post("/changes/2/reject", "").status() == 200
+      expect amend(ann, 1, revision: 1, night_of("2027-03-10")).status() == 202
+      expect sign_off(bo, 3).status() == 200
+    }
+
+    wait(10s)
+    expect mailed(since) == ["provisional", "confirmed", "final"].map(stage => {
+      "Possession 1: {stage} notice, version 1 (Up Main)"
+    })
+
+    expect since.outgoing_calls("MAIL").all(mail => mail.contains("Wed 2027-03-10 06:00 GMT"))
+  })
+}
+
+test "a cancellation never lapses, nor a booking that was for the past, though Ann has left" {
+  with_server(() => {
+    begin_with("2027-03-10")
+    skip_to("2027-03-08T09:00:00Z")
+    expect cancel(log_in("ann"), 1, revision: 1).int_at("id") == 2
+    expect log_in("ann").post("/possessions", night_of("2027-03-10")).int_at("id") == 3
+    skip_to("2027-03-20T09:00:00Z")
+    expect log_in("ann").post("/possessions", night_of("2027-03-10")).int_at("id") == 4
+    expect scenes.disable(log_in("admin"), "ann").status() == 204
+
+    skip_to("2027-08-02T09:00:00Z")
+    (bo, since) = (log_in("bo"), checkpoint())
+    expect sign_off(bo, 2).status() == 200
+    wait(5s)
+    expect mailed(since) == ["CANCELED Possession 1: final notice, version 2 (Up Main)"]
+    expect is_lapsed(sign_off(bo, 3)) and bo.get("/possessions").int_at("items.size") == 1
+    expect sign_off(bo, 4).int_at("possession_id") == 2
+  })
+}
+
 // A change to March 10. A move is judged by the night that it's to, and not the one that it's from.
 table Kind     | is_from: Str {
   booking      | "2027-09-15"

@@ -115,6 +115,12 @@ pub data Change { revision: Size, plan: Plan, is_canceled: Bool, author_id: Text
 pub Change is Json
 pub Change is Row
 
+// Whether its time ran out while it waited for a sign-off. One that was proposed afterwards is a
+// record of past work, and its signer can see that.
+pub fn Change.has_lapsed(self, proposed_at: Moment, now: Moment) -> Bool {
+  not @is_canceled and proposed_at < @plan.ends_at <= now
+}
+
 pub type Refusal = canceled | out_of_date | unchanged | needs_sign_off | own_change
 
 // The notices that a change sets off: those that it makes overdue, and then a reissue.

@@ -99,6 +99,13 @@ test "after the freeze, only a second planner's sign-off lets a change through" 
   expect possession.apply(change, "bo", today) fails :out_of_date
 }
 
+test "a change lapses at the very moment that its plan ends, unless it was proposed then" {
+  change = change_to(Possession(june_plan()), june_plan())
+  end = change.plan.ends_at
+  expect change.has_lapsed(end - 1us, end)
+  expect not change.has_lapsed(end - 24h, end - 1us) and not change.has_lapsed(end, end + 24h)
+}
+
 test "a move into a frozen week needs a sign-off, and gets one final notice" {
   var possession = june_possession("2027-04-01")
   (change, today) = (change_to(possession, plan_on(day("2027-04-07"))), day("2027-04-01"))

@@ -71,6 +71,14 @@ pub fn add_planner(name: Str) -> TestClient {
   log_in(name)
 }
 
+pub fn id_of(name: Str) -> Text {
+  copy column("select id from st_member where name = {name} || '@example.com'")[0]
+}
+
+pub fn disable(by: TestClient, name: Str) -> Reply {
+  by.post("/planners/{id_of(name)}/disable", "")
+}
+
 // The JSON of a plan for the night that begins on `day`.
 pub fn plan_on(day: Str, line: Str = "Up Main") -> Text {
   json.object()

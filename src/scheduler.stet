@@ -15,9 +15,9 @@ fn Stored.new(id: Int, possession: Possession) -> Stored {
 }
 
 // Every copy of the server goes by the database's clock, as the wait for a due day does.
-pub fn today(edit tx: Tx) -> Day {
-  calendar.day_at(row.required(tx.one<Moment>("select now()")))
-}
+pub fn now(edit tx: Tx) -> Moment { row.required(tx.one<Moment>("select now()")) }
+
+pub fn today(edit tx: Tx) -> Day { calendar.day_at(now(edit tx)) }
 
 pub fn add(edit tx: Tx, possession: Possession) -> Stored {
   id = row.required(tx.execute_one<Int>("select nextval('possession_id_seq')"))
