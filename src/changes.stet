@@ -42,6 +42,8 @@ pub type Submitted = saved(Stored) | pending(Record)
 
 // Saves a change, or holds it for a sign-off. If no possession is `found`, the change books one.
 pub fn submit(edit tx: Tx, found: Stored?, change: Change) -> Submitted {
+  proved require change.names_its_line()
+
   possession = found?.possession else Possession(change.plan)
   if possession.objection_to(change) is some(refusal) { fail explain(refusal) }
   if found is some(stored) { check_none_pending(edit tx, stored.id) }
@@ -68,6 +70,8 @@ fn check_none_pending(edit tx: Tx, possession_id: Int) {
 }
 
 fn add_record(edit tx: Tx, possession_id: Int?, change: Change, status: Status) -> Record {
+  proved require change.names_its_line()
+
   plan = change.plan
   row.required(tx.execute_one<Record>("""
     insert into {access.changes()} (

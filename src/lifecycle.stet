@@ -115,6 +115,11 @@ pub data Change { revision: Size, plan: Plan, is_canceled: Bool, author_id: Text
 pub Change is Json
 pub Change is Row
 
+// A cancellation keeps whatever name the possession has.
+pub spec fn Change.names_its_line(self) -> Bool {
+  @is_canceled or plans.has_letter_or_digit(@plan.line)
+}
+
 // Whether its time ran out while it waited for a sign-off. One that was proposed afterwards is a
 // record of past work, and its signer can see that.
 pub fn Change.has_lapsed(self, proposed_at: Moment, now: Moment) -> Bool {

@@ -41,6 +41,12 @@ fn is_line_name(text: Str) -> Bool {
 
 pub type LineName = Text where is_line_name(it), "must be one line of 1 to 200 characters"
 
+// What a name needs in a booking or an amendment, so that its notices show a line. It's no part of
+// LineName, since stored plans may lack it.
+pub fn has_letter_or_digit(name: Str) -> Bool {
+  name.bytes.any(byte => byte is 'A'..='Z' | 'a'..='z' | '0'..='9')
+}
+
 // From 1970 to 9998, so that every day that's worked out from it is a date too.
 pub type PlanTime = Moment where 0 <= it.ms() < 253_370_764_800_000, "must be from 1970 to 9998"
 

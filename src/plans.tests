@@ -17,3 +17,13 @@ test "a line's name is one visible line" {
     each("", " ", "Up\nMain", "Up\rMain", "Up\tMain", "Up\u{2028}Main", "Up\u{0}", "x".repeat(201))
   expect not is_line_name(name)
 }
+
+test "only A to Z, a to z and 0 to 9 count as letters and digits" {
+  var counted = ""
+  for code in 0..0x1_0000 {
+    char = Char.of(u32(code)) else continue
+    if has_letter_or_digit("\u{200B}{char}-") { counted.push_char(char) }
+  }
+
+  expect counted == "0123456789ABCDEFGHIJKLMNOPQRSTUVWXYZabcdefghijklmnopqrstuvwxyz"
+}

@@ -68,6 +68,8 @@ Answer is http.Reply {
 }
 
 fn submit(edit tx: Tx, found: Stored?, change: Change) -> Answer {
+  proved require change.names_its_line()
+
   match changes.submit(edit tx, found, change) {
     :saved(stored) => {
       shown = view(stored, scheduler.today(edit tx))
