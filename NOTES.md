@@ -1,5 +1,8 @@
 # Notes
 
+## Open questions
+- **Should an amendment always call a bad name `line`?** It does if the name only lacks a letter or a digit. One that's too long, or has a control character, is refused first as `plan.line`, like the plan's other fields.
+
 ## What must always hold
 1. A date's railway week starts on the Saturday on or before it.
 2. A notice is due exactly its lead time in weeks before the possession's week. It goes out on that day, and not before.
@@ -30,7 +33,8 @@
 - A pending booking or amendment lapses at its plan's `ends_at`, unless that had already come when it was proposed. A cancellation never lapses. A sign-off is refused as `not_pending` or `own_change` before it's refused as `lapsed`.
 - A cancellation is final, and an amendment that changes nothing is refused.
 - Possessions may overlap, and may be in the past, though a past one needs a sign-off.
-- A line's name has up to 200 characters. Mileages run from 0m 00ch to 9999m 79ch, with the lower one first, and times from 1970 to 9998.
+- A possession or pending change that's already stored with no letter or digit in its line's name is shown, gets its notices, and can be decided or canceled. An amendment has to rename it.
+- Mileages run from 0m 00ch to 9999m 79ch, with the lower one first, and times from 1970 to 9998.
 - The step that a reply answers decides whether it's about the notice. A reply to `DATA` is. So is one to `RCPT`, even if its words blame the login or the sender's address.
 - A notice can't be resent once a later one has been issued for its possession.
 - A `queued` notice can be dismissed once a later one has been issued for its possession, and the next is then tried within a minute. One that's `sending` can't be.

@@ -1,6 +1,9 @@
 // Which names a line may be given.
-import server/scenarios { Reply }
-import ./scenes { amend, book, log_in, plan_on, with_server }
+import server/scenarios { Reply, becomes_true, checkpoint }
+import ./scenes {
+  add_planner, amend, book, cancel, execute_together, id_of, log_in, mailed, plan_on, skip_to,
+  with_server,
+}
 
 with scenarios
 
@@ -19,5 +22,63 @@ test "a line can't be booked or renamed with no letter or digit" {
       expect planner.post("/possessions", plan_on("2027-05-19", name)).status() == 201
       expect amend(planner, id, revision: index + 1, plan_on("2027-05-19", name)).status() == 200
     }
+  })
+}
+
+const blank: Str = "\u{200B}"
+
+// Rows as an earlier release stored them: possession 1 is for June 16, and change 2 is a pending
+// booking for March 10.
+fn store_blank_names() {
+  _ = add_planner("ann")
+  execute_together([
+    """
+      insert into possession (
+        revision, line, from_mileage, to_mileage, starts_at, ends_at, is_canceled, next_stage, next_due_at)
+      values (
+        0, {blank}, '1m 00ch', '2m 00ch', '2027-06-16 01:00Z', '2027-06-16 06:00Z', false,
+        'provisional', '2027-03-20 00:00Z')
+      """,
+    "update possession set revision = 1",
+    """
+      insert into change (
+        possession_id, status, revision, line, from_mileage, to_mileage, starts_at, ends_at, is_canceled, author_id)
+      values
+        (1, 'saved', 1, {blank}, '1m 00ch', '2m 00ch', '2027-06-16 01:00Z', '2027-06-16 06:00Z', false, {id_of("ann")}),
+        (null, 'pending', 1, {blank}, '1m 00ch', '2m 00ch', '2027-03-10 01:00Z', '2027-03-10 06:00Z', false, {id_of("ann")})
+      """,
+  ])
+}
+
+test "a possession that's stored with a blank name gets its notices, and can be renamed or canceled" {
+  cancels = each(true, false)
+  with_server(() => {
+    store_blank_names()
+    expect log_in("ann").get("/possessions").text_at("items.0.plan.line") == blank
+
+    since = checkpoint()
+    skip_to("2027-03-20T00:00:00Z")
+    expect becomes_true(
+      5s,
+      () => mailed(since) == ["Possession 1: provisional notice, version 1 ({blank})"],
+    )
+
+    ann = log_in("ann")
+    expect blames_line(amend(ann, 1, revision: 1, plan_on("2027-06-17", blank)))
+    if cancels {
+      expect cancel(ann, 1, revision: 1).json_at("is_canceled") == "true"
+    } else {
+      expect amend(ann, 1, revision: 1, plan_on("2027-06-16")).text_at("plan.line") == "Up Main"
+    }
+  })
+}
+
+test "a pending change that's stored with a blank name is shown, and can be decided" {
+  decision = each("sign-off", "reject")
+  with_server(() => {
+    store_blank_names()
+    admin = log_in("admin")
+    expect admin.get("/changes?status=pending").text_at("items.0.change.plan.line") == blank
+    expect admin.post("/changes/2/{decision}", "").status() == 200
   })
 }

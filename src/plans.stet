@@ -1,7 +1,6 @@
 // What a planner records about a possession: its line, mileages and times.
 import json { Json }
 import sql { Row }
-import unicode
 import ./calendar { Week }
 
 const chains_per_mile = 80
@@ -34,8 +33,7 @@ fn Mileage.in_chains(self) -> Int { @miles * chains_per_mile + @chains }
 
 // A line break in a name could pass for another line of a notice.
 fn is_line_name(text: Str) -> Bool {
-  not unicode.trim(text).is_empty()
-    and text.char_count() <= 200
+  text.char_count() <= 200
     and not text.char_list().any(char => char.is_unsafe_to_print() or char == '\n' or char == '\t')
 }
 

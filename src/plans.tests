@@ -11,10 +11,9 @@ test "anything but miles and chains is refused" {
   expect Mileage.read(text) is none
 }
 
-test "a line's name is one visible line" {
+test "a line's name is one line, of up to 200 characters" {
   expect is_line_name("Settle–Carlisle, Up Main") and is_line_name("é".repeat(200))
-  name =
-    each("", " ", "Up\nMain", "Up\rMain", "Up\tMain", "Up\u{2028}Main", "Up\u{0}", "x".repeat(201))
+  name = each("Up\nMain", "Up\rMain", "Up\tMain", "Up\u{2028}Main", "Up\u{0}", "x".repeat(201))
   expect not is_line_name(name)
 }
 

@@ -79,7 +79,18 @@ fn submit(edit tx: Tx, found: Stored?, change: Change) -> Answer {
   }
 }
 
+// The field is `line` in an amendment too, though it's inside `plan` there.
+fn check_line(plan: Plan) {
+  if not plans.has_letter_or_digit(plan.line) {
+    fail error.with_field(
+      error.bad_request("line: needs at least one of A to Z, a to z or 0 to 9"),
+      "line",
+    )
+  }
+}
+
 fn book(planner: SignedIn<Text>, edit tx: Tx, plan: Plan) -> Answer {
+  check_line(plan)
   change = Change { revision: 1, plan, is_canceled: false, author_id: planner.id }
   submit(edit tx, none, change)
 }
@@ -90,6 +101,7 @@ type Seen = Int where 1 <= it <= 1_000_000_000
 data Amendment is Json { revision: Seen, plan: Plan }
 
 fn amend(planner: SignedIn<Text>, edit tx: Tx, id: Int, wanted: Amendment) -> Answer {
+  check_line(wanted.plan)
   stored = error.found(tx.find_for_update<Stored>(access.possessions(), id))
   change = Change {
     revision: wanted.revision + 1,

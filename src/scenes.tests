@@ -123,6 +123,15 @@ pub fn execute(statement: Sql) {
   }
 }
 
+// The same, as one transaction, for rows that Postgres only accepts together.
+pub fn execute_together(statements: [Sql]) {
+  with db.Pool = db.new_pool(), db.Db = test_db.of_scene() {
+    db.transaction(tx => {
+      for statement in statements { tx.execute(db.unchecked(statement)) }
+    })
+  }
+}
+
 // Has the scheduler run late, so that no notice is issued until something else sets it off.
 pub fn stall_scheduler() { execute("update possession set next_due_at = '2030-01-01'") }
 
