@@ -108,7 +108,7 @@ def check():
     ann = log_in("ann@example.com")
 
     # Nine weeks ahead, only the provisional notice is due. Each line has the largest name allowed.
-    longest = "\N{STEAM LOCOMOTIVE}" * 200
+    longest = "\N{STEAM LOCOMOTIVE}" * 199 + "7"
 
     def book(n):
         return call("POST", "/possessions", plan(63, longest), ann, n)[0]
