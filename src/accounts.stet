@@ -2,6 +2,7 @@
 // mailed to them. Nobody else can set it, since they could then sign off their own changes in that
 // name.
 import backoff
+import error
 import json { Json }
 import server/account
 import server/auth
@@ -92,11 +93,21 @@ fn invite(admin: Staff<Text>, edit tx: Tx, invitation: Invitation) {
 
 // An account is never removed, so that a sign-off always names someone.
 fn disable(admin: Staff<Text>, edit tx: Tx, id: Str) {
-  members.disable(edit tx, id, members.as_staff(admin), accounts)
+  members.disable(edit tx, id, permission_over(id, admin), accounts)
 }
 
 fn enable(admin: Staff<Text>, edit tx: Tx, id: Str) {
-  members.enable(edit tx, id, members.as_staff(admin), accounts)
+  members.enable(edit tx, id, permission_over(id, admin), accounts)
+}
+
+// An admin may disable or enable anyone else. The route checks in the same transaction that the
+// caller is still enabled, so if two disable each other at once, the second gets 401.
+fn permission_over(id: Str, admin: Staff<Text>) -> members.Permission {
+  if id == admin.id {
+    fail error.forbidden("You can't disable or enable yourself.", code: "outranked")
+  }
+
+  members.allowed_by_app()
 }
 
 // Runs until the server stops.

@@ -1,7 +1,13 @@
+import tasks
 import server/scenarios { anonymous, checkpoint }
-import ./scenes { add_planner, mailed_code, try_login, with_server }
+import ./scenes { add_planner, column, id_of, mailed_code, name_admin, try_login, with_server }
 
 with scenarios
+
+fn is_shut_out(name: Str) -> Bool {
+  reply = try_login(name)
+  reply.status() == 403 and reply.text_at("code") == "shut_out"
+}
 
 test "an invited planner chooses a password, with a code that works once" {
   with_server(() => {
@@ -33,6 +39,49 @@ test "a disabled planner is kept out until they're enabled" {
     expect ann.get("/possessions").status() == 401 and try_login("ann").status() == 403
     expect admin.post("/planners/{id}/enable", "").status() == 204
     expect scenes.log_in("ann").get("/possessions").status() == 200
+  })
+}
+
+test "a new admin disables the old one, who's kept out through a restart until they're enabled" {
+  with_server(() => {
+    (ann, first) = (add_planner("ann"), scenes.log_in("admin"))
+    name_admin("cy")
+    cy = scenes.log_in("cy")
+    expect scenes.disable(cy, "cy").status() == 403 and scenes.disable(ann, "admin").status() == 403
+    expect cy.post("/planners/nobody/disable", "").status() == 404
+    expect scenes.disable(cy, "admin").status() == 204
+    expect first.get("/planners").status() == 401 and is_shut_out("admin")
+
+    name_admin("admin")
+    expect first.get("/planners").status() == 401 and is_shut_out("admin")
+    expect ann.post("/planners/{id_of("admin")}/enable", "").status() == 403
+    expect cy.post("/planners/{id_of("admin")}/enable", "").status() == 204
+    expect first.get("/planners").status() == 401
+    expect scenes.disable(scenes.log_in("admin"), "cy").status() == 204
+  })
+}
+
+test "when two admins disable each other at once, just one succeeds, and stays enabled" {
+  set_time_limit(5m)
+  with_server(() => {
+    name_admin("cy")
+    names = ["admin", "cy"]
+    (admins, ids) = (names.map(name => scenes.log_in(name)), names.map(name => id_of(name)))
+    statuses = simulate(only: [], () => {
+      tasks.map_index(2, i => admins[i].post("/planners/{ids[1 - i]}/disable", "").status())
+    })
+
+    expect statuses.sorted() == [204, 401]
+    winner = statuses.find(204) else panic("one succeeded")
+    expect column("select id from st_member where not disabled") == [copy ids[winner]]
+  })
+}
+
+test "naming a planner in ADMIN_EMAIL doesn't make them an admin" {
+  with_server(() => {
+    ann = add_planner("ann")
+    name_admin("ann")
+    expect scenes.disable(ann, "admin").status() == 403
   })
 }
 

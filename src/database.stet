@@ -228,5 +228,13 @@ pub Migrations is db.Schema {
         or old.ends_at <= old.proposed_at or now() < old.ends_at
         """,
     ).ignorable(),
+    db_rules.on_update(
+      "an_admin_stays_enabled",
+      "st_member",
+      """
+        old.role < 1 or old.disabled
+        or exists (select 1 from st_member admin where admin.role >= 1 and not admin.disabled)
+        """,
+    ).ignorable(),
   ]
 }

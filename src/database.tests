@@ -324,3 +324,18 @@ test "the database refuses a second try's mark, and a notice that begins as sent
     ]).contains("notice_starts_queued")
   })
 }
+
+// ## Admins
+
+test "the database refuses to disable or demote the last enabled admin" {
+  with_server(() => {
+    _ = add_planner("ann")
+    scenes.name_admin("cy")
+    expect refusal_of(["update st_member set disabled = true where role = 1"])
+      .contains("an_admin_stays_enabled")
+    expect refusal_of(["update st_member set disabled = true where name = 'cy@example.com'"])
+      == "it was saved"
+    expect refusal_of(["update st_member set role = 0 where name = 'admin@example.com'"])
+      .contains("an_admin_stays_enabled")
+  })
+}

@@ -6,7 +6,7 @@ import time
 import server/db { Schema }
 import server/scenarios {
   Reply, TestClient, anonymous, as_user, Checkpoint, becomes_true, checkpoint, last_as_reply,
-  mail_relay_address, move_clock,
+  mail_relay_address, move_clock, start,
 }
 import server/test_db
 import ./database
@@ -78,6 +78,9 @@ pub fn id_of(name: Str) -> Text {
 pub fn disable(by: TestClient, name: Str) -> Reply {
   by.post("/planners/{id_of(name)}/disable", "")
 }
+
+// Restarts the server with this person in ADMIN_EMAIL.
+pub fn name_admin(name: Str) { start(["ADMIN_EMAIL={name}@example.com"]) }
 
 // The JSON of a plan for the night that begins on `day`.
 pub fn plan_on(day: Str, line: Str = "Up Main") -> Text {

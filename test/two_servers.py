@@ -20,6 +20,8 @@ from datetime import date, timedelta
 BOOKINGS = 200
 LATE_BOOKINGS = 20
 FILTERED_BOOKINGS = 50
+ADMIN_RACES = 5
+ADMINS = ["admin@example.com", "cy@example.com"]
 PASSWORD = "a password for this script"
 PORTS = [int(os.environ["PORT"]), int(os.environ["PORT"]) + 1]
 FILTERED_LINE = "Down Goods"
@@ -148,22 +150,40 @@ def check():
     assert len(mails_to("operations@example.com")) == len(notices) + FILTERED_BOOKINGS
 
 
+def check_admins():
+    """Each server has added an admin, and the two disable each other at once."""
+    tokens = [log_in(name) for name in ADMINS]
+    ids = {it["name"]: it["id"] for it in call("GET", "/planners", None, tokens[0])[1]["items"]}
+
+    def change_other(n, action="disable"):
+        return call("POST", f"/planners/{ids[ADMINS[1 - n]]}/{action}", None, tokens[n], n)[0]
+
+    with ThreadPoolExecutor(2) as pool:
+        for _ in range(ADMIN_RACES):
+            statuses = list(pool.map(change_other, range(2)))
+            assert sorted(statuses) == [204, 401], statuses
+            winner = statuses.index(204)
+            assert change_other(winner, "enable") == 204
+            tokens[1 - winner] = log_in(ADMINS[1 - winner])
+
+
 socketserver.ThreadingTCPServer.request_queue_size = 64
 relay = socketserver.ThreadingTCPServer(("127.0.0.1", 0), Relay)
 relay.daemon_threads = True
 threading.Thread(target=relay.serve_forever, daemon=True).start()
 settings = os.environ | {
-    "ADMIN_EMAIL": "admin@example.com",
     "ADMIN_PASSWORD": PASSWORD,
     "SMTP": f"127.0.0.1:{relay.server_address[1]}",
     "MAIL_FROM": "planning@example.com",
     "NOTICES_TO": "operations@example.com",
 }
 servers = [
-    subprocess.Popen([os.environ["PROGRAM"]], env=settings | {"PORT": str(port)}) for port in PORTS
+    subprocess.Popen([os.environ["PROGRAM"]], env=settings | {"PORT": str(port), "ADMIN_EMAIL": name})
+    for port, name in zip(PORTS, ADMINS)
 ]
 try:
     check()
+    check_admins()
 finally:
     for server in servers:
         server.terminate()
