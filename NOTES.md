@@ -37,6 +37,6 @@
 - Mileages run from 0m 00ch to 9999m 79ch, with the lower one first, and times from 1970 to 9998.
 - The step that a reply answers decides whether it's about the notice. A reply to `DATA` is. So is one to `RCPT`, even if its words blame the login or the sender's address.
 - A notice can't be resent once a later one has been issued for its possession.
-- A `queued` notice can be dismissed once a later one has been issued for its possession, and the next is then tried within a minute. One that's `sending` can't be.
+- A `queued` notice can be dismissed once a later one has been issued for its possession, and the next is then tried within a minute, unless an earlier one is still waiting. One that's `sending` can't be.
 - An admin may disable or enable any planner but themselves, even another admin. A restart enables nobody.
 - Every planner can see and change every possession. An admin is a planner too, and is trusted to invite each person only once.

@@ -236,5 +236,34 @@ pub Migrations is db.Schema {
         or exists (select 1 from st_member admin where admin.role >= 1 and not admin.disabled)
         """,
     ).ignorable(),
+
+    // A waiting notice may be dismissed too, if it isn't its possession's latest. That part is a
+    // plain trigger, since a rule with a subquery would slow every write of a notice.
+    db.step(
+      "latest_notice_keeps_waiting",
+      """
+        create function check_notice_is_superseded() returns trigger language plpgsql as $$
+        begin
+          if not exists (select 1 from notice where possession_id = new.possession_id and id > new.id) then
+            raise check_violation using constraint = 'latest_notice_keeps_waiting';
+          end if;
+          return null;
+        end $$;
+        create trigger latest_notice_keeps_waiting after update on notice for each row
+          when (old.status = 'queued' and new.status = 'dismissed')
+          execute function check_notice_is_superseded()
+        """,
+    ).ignorable(),
+    db_rules.on_update(
+      "notice_status_may_follow",
+      "notice",
+      """
+        (new.status = old.status and new.attempt is not distinct from old.attempt)
+        or (old.status, new.status) in (('queued', 'sending'), ('sending', 'queued'), ('queued', 'dismissed'))
+        or (old.status in ('queued', 'sending') and new.status in ('sent', 'unconfirmed', 'refused'))
+        or (old.status in ('unconfirmed', 'refused') and new.status in ('queued', 'dismissed'))
+        """,
+    ).ignorable(),
+    db_rules.drop("notice_status_is_in_order").ignorable(),
   ]
 }

@@ -295,6 +295,7 @@ table may_follow(earlier: Status, later: Status) -> Bool {
   :sending                 | :queued                           => true
   :queued or :sending      | :sent or :unconfirmed or :refused => true
   :unconfirmed or :refused | :queued or :dismissed             => true
+  :queued                  | :dismissed                        => true
   _                        | _                                 => earlier == later
 }
 
@@ -302,10 +303,24 @@ test "the database lets a notice's status change only as a try or a planner chan
   (earlier, later) = (each(Status.all), each(Status.all))
   with_server(() => {
     add_idle_notice()
+    expect refusal_of([add_notice(1, "confirmed", none)]) == "it was saved"
     expect refusal_of(path_to(earlier).map(set_status)) == "it was saved"
     expect refusal_of([set_status(later)]).contains(
-      if may_follow(earlier, later) { "it was saved" } else { "notice_status_is_in_order" }
+      if may_follow(earlier, later) { "it was saved" } else { "notice_status_may_follow" }
     )
+  })
+}
+
+test "the database lets a waiting notice be dismissed once its own possession has a later one" {
+  with_server(() => {
+    add_idle_notice()
+    add_idle_notice()
+    expect refusal_of([set_status(:dismissed)]) == "latest_notice_keeps_waiting"
+
+    expect refusal_of([add_notice(1, "confirmed", none)]) == "it was saved"
+    expect refusal_of(["update notice set status = 'dismissed' where id = 3"])
+      == "latest_notice_keeps_waiting"
+    expect refusal_of([set_status(:dismissed)]) == "it was saved"
   })
 }
 
@@ -314,7 +329,7 @@ test "the database refuses a second try's mark, and a notice that begins as sent
     add_idle_notice()
     expect refusal_of(["update notice set status = 'sending', attempt = 'first'"]) == "it was saved"
     expect refusal_of(["update notice set status = 'sending', attempt = 'second'"])
-      .contains("notice_status_is_in_order")
+      .contains("notice_status_may_follow")
 
     expect refusal_of([
       """

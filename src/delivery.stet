@@ -30,6 +30,15 @@ pub fn queue(edit tx: Tx, possession_id: Int, notice_id: Int) {
   Deliveries {}.add(edit tx, "{possession_id}", "{notice_id}", line: "notices")
 }
 
+// For a notice that's being dismissed. If its job is at the head of the line, that's removed, so
+// the next doesn't wait for its retry. A job that's further back ends at its first try.
+pub fn unqueue(edit tx: Tx, possession_id: Int, notice_id: Int) {
+  owner = "{possession_id}"
+  if Deliveries {}.first_for(edit tx, owner) is some(job) and job.value == "{notice_id}" {
+    Deliveries {}.cancel(edit tx, owner, job.idempotency_key)
+  }
+}
+
 // Runs until the server stops. However long the relay is down, a notice waits for it.
 pub fn run(outgoing: Mailer) {
   options = jobs.Options { give_up: :not_ever, try_timeout: mail.try_timeout }
@@ -149,14 +158,14 @@ fn refusal_in(receipt: mail.Receipt) -> mail.RecipientResult? {
   if is_about_notice and 500 <= reply.code <= 599 { reply } else { none }
 }
 
-// Fails if another try has got there first.
+// Fails if another try has got there first, or a planner has dismissed it.
 fn mark(notice_id: Int, attempt: Str) {
   marked = db.execute("""
     update {access.notices()} set status = 'sending', attempt = {attempt}
     where id = {notice_id} and status = 'queued'
     """)
 
-  if marked != 1 { fail error.other("another try has taken notice {notice_id}") }
+  if marked != 1 { fail error.other("notice {notice_id} is no longer queued") }
 }
 
 // For a try that's known to have sent nothing. It leaves any other try's mark alone.
@@ -167,9 +176,14 @@ fn unmark(notice_id: Int, attempt: Str) {
     """)
 }
 
+// A notice that was dismissed during the try stays so.
 fn save(_: Text, edit tx: Tx, notice_id: Text, status: Status) {
-  tx.must_change("update {access.notices()} set status = {status} where id = {notice_id}::int8")
-  if status.needs_planner() {
+  saved = tx.execute_and_count("""
+    update {access.notices()} set status = {status}
+    where id = {notice_id}::int8 and status <> 'dismissed'
+    """)
+
+  if saved == 1 and status.needs_planner() {
     tx.log_after_commit("notice {notice_id} is {status}, and needs a planner")
   }
 }

@@ -72,12 +72,15 @@ fn show(_: SignedIn<Text>, id: Int) -> Notice { error.found(db.find<Notice>(acce
 // For a notice that didn't arrive. It keeps its Message-ID, so if it did arrive after all, many
 // mailboxes will hide the copy.
 fn resend(_: SignedIn<Text>, edit tx: Tx, id: Int) {
-  notice = find_unsettled(edit tx, id)
-  later = tx.one<Int>("""
-    select id from {access.notices()} where possession_id = {notice.possession_id} and id > {id} limit 1
-    """)
+  notice = error.found(tx.find_for_update<Notice>(access.notices(), id))
+  if not notice.status.needs_planner() {
+    fail error.conflict(
+      "This notice is neither unconfirmed nor refused.",
+      code: "nothing_to_settle",
+    )
+  }
 
-  if later is not none {
+  if is_superseded(edit tx, notice) {
     fail error.conflict("A later notice has replaced this one.", code: "superseded")
   }
 
@@ -87,18 +90,25 @@ fn resend(_: SignedIn<Text>, edit tx: Tx, id: Int) {
 
 // For a notice that did arrive, or that a later one has replaced.
 fn dismiss(_: SignedIn<Text>, edit tx: Tx, id: Int) {
-  notice = find_unsettled(edit tx, id)
-  tx.save(access.notices(), notice, Notice { ..copy notice, status: :dismissed })
-}
-
-fn find_unsettled(edit tx: Tx, id: Int) -> Notice {
-  notice = error.found(tx.find_for_update<Notice>(access.notices(), id))
-  if not notice.status.needs_planner() {
+  // It isn't locked yet, since a try that's being saved locks its job first, and then the notice.
+  notice = error.found(tx.find<Notice>(access.notices(), id))
+  if notice.status == :queued and is_superseded(edit tx, notice) {
+    delivery.unqueue(edit tx, notice.possession_id, id)
+  } else if not notice.status.needs_planner() {
     fail error.conflict(
-      "This notice is neither unconfirmed nor refused.",
+      "This notice is neither unconfirmed, refused, nor queued ahead of a later one.",
       code: "nothing_to_settle",
     )
   }
 
-  notice
+  tx.save(access.notices(), notice, Notice { ..copy notice, status: :dismissed })
+}
+
+// Whether a later notice has been issued for its possession.
+fn is_superseded(edit tx: Tx, notice: Notice) -> Bool {
+  tx.one<Int>("""
+    select id from {access.notices()}
+    where possession_id = {notice.possession_id} and id > {notice.id} limit 1
+    """)
+    is not none
 }

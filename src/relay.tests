@@ -17,6 +17,7 @@ pub data Objection {
   if_text_has: Text = "",
   hangs_up: Bool = false,   // It closes the connection straight after the reply.
   pipelines: Bool = false,  // It lets the server send several commands before it answers any.
+  delay: Duration = 0s,
 }
 
 pub shared port Relay = FakeRelay {
@@ -78,15 +79,16 @@ fn converse(connection: net.Conn) {
   }
 }
 
-// Returns whether the usual reply was given.
+// Returns whether the reply had the usual code.
 fn answer(connection: net.Conn, step: Step, usual: Str, mail: Str = "") -> Bool {
   if Relay.objection() is some(objection)
       and objection.step == step
       and mail.contains(objection.if_text_has) {
     Relay.count_objection()
+    _ = tasks.sleep(objection.delay)
     connection.add("{objection.reply}\r\n")
     if objection.hangs_up { fail HungUp {} }
-    return false
+    return objection.reply.starts_with(usual.first_bytes(3))
   }
 
   connection.add("{usual}\r\n")
