@@ -7,7 +7,11 @@ import ./scenes {
 
 with scenarios
 
-fn blames_line(reply: Reply) -> Bool { reply.status() == 400 and reply.text_at("field") == "line" }
+fn blames_line(reply: Reply) -> Bool {
+  reply.status() == 400
+    and reply.text_at("field") == "line"
+    and reply.text_at("error") == "line: needs one of A to Z, a to z or 0 to 9"
+}
 
 test "a line can't be booked or renamed with no letter or digit" {
   with_server(() => {

@@ -82,10 +82,7 @@ fn submit(edit tx: Tx, found: Stored?, change: Change) -> Answer {
 // The field is `line` in an amendment too, though it's inside `plan` there.
 fn check_line(plan: Plan) {
   if not plans.has_letter_or_digit(plan.line) {
-    fail error.with_field(
-      error.bad_request("line: needs at least one of A to Z, a to z or 0 to 9"),
-      "line",
-    )
+    fail error.with_field(error.bad_request("needs one of A to Z, a to z or 0 to 9"), "line")
   }
 }
 
