@@ -1,6 +1,7 @@
 # Notes
 
 ## Open questions
+- **Should the notice after a dismissed one be tried within a minute even while the relay turns away the connection or the login?** All tries then pause for a minute at a time, so that the account isn't locked, and it takes its turn among the other waiting notices. The alternative is to drop that pause.
 - **Should an amendment always call a bad name `line`?** It does if the name only lacks a letter or a digit. One that's too long, or has a control character, is refused first as `plan.line`, like the plan's other fields.
 
 ## What must always hold
@@ -39,4 +40,4 @@
 - A notice can't be resent once a later one has been issued for its possession.
 - A `queued` notice can be dismissed once a later one has been issued for its possession, and the next is then tried within a minute, unless an earlier one is still waiting. One that's `sending` can't be.
 - An admin may disable or enable any planner but themselves, even another admin. A restart enables nobody.
-- Every planner can see and change every possession. An admin is a planner too, and is trusted to invite each person only once.
+- Every planner can see and change every possession. An admin is a planner too.
