@@ -228,6 +228,8 @@ pub Migrations is db.Schema {
         or old.ends_at <= old.proposed_at or now() < old.ends_at
         """,
     ).ignorable(),
+
+    // 1 is the admin's role in accounts.stet.
     db_rules.on_update(
       "an_admin_stays_enabled",
       "st_member",
