@@ -1,8 +1,7 @@
 # Notes
 
 ## Open questions
-- **Should the notice after a dismissed one be tried within a minute even while the relay turns away the connection or the login?** All tries then pause for a minute at a time, so that the account isn't locked, and it takes its turn among the other waiting notices. The alternative is to drop that pause.
-- **Should an amendment always call a bad name `line`?** It does if the name only lacks a letter or a digit. One that's too long, or has a control character, is refused first as `plan.line`, like the plan's other fields.
+None.
 
 ## What must always hold
 1. A date's railway week starts on the Saturday on or before it.
@@ -17,6 +16,8 @@
 10. A notice is never mailed after it's been dismissed, and a possession's latest notice is never dismissed while it's waiting to go.
 11. There's always an enabled admin.
 12. A booking or amendment whose time ran out while it waited is never saved.
+13. No booking, amendment or sign-off makes two possessions clash that didn't just before, even when requests race on different servers.
+14. A change is only refused as a clash when it would make one, and the refusal saves and issues nothing.
 
 ## Other rules
 - The lead times are 12 weeks for the provisional notice, 6 for the confirmed one and 2 for the final one.
@@ -24,20 +25,26 @@
 - A booking, or a move, into a week whose freeze has begun needs a sign-off.
 - Any planner but a change's author may sign it off. There's no separate role for signers.
 - If nobody can tell whether the relay took a notice, it's `unconfirmed`, and waits for a planner to resend or dismiss it.
-- A possession that runs into a second week belongs to the one that it starts in.
+- A possession that runs into a second week gets its notices by the one that it starts in. The `week` filter lists it in both.
 - Notices that are overdue, after a late booking or an outage, go out at once and in order. They keep their own due dates.
 - Before the freeze, a change within the same week waits for the next notice. A cancellation or a move to another week reissues the furthest notice that has gone out, unless the move makes a notice overdue, which then goes instead.
 - After a move to another week, each notice whose new due day is still to come goes out on that day, as a new version if it has gone before.
 - A frozen possession stays frozen, however far it's put off. One that's canceled before its freeze never becomes frozen.
 - If a signed-off change is what makes the final notice due, as with a late booking, one final notice serves as both that and the reissue.
 - A possession has at most one pending change, and takes no other until that's decided. It makes no difference if its author is disabled.
-- A pending booking or amendment lapses at its plan's `ends_at`, unless that had already come when it was proposed. A cancellation never lapses. A sign-off is refused as `not_pending` or `own_change` before it's refused as `lapsed`.
+- A pending booking or amendment lapses at its plan's `ends_at`, unless that had already come when it was proposed. A cancellation never lapses. A sign-off is refused as `not_pending` or `own_change` before it's refused as `lapsed`, and as `clash` last of all.
 - A cancellation is final, and an amendment that changes nothing is refused.
-- Possessions may overlap, and may be in the past, though a past one needs a sign-off.
+- A possession may be in the past, though it then needs a sign-off.
+- Two possessions clash if neither is canceled, they're on the same line, and both their mileages and their times overlap, even in the past. Mileages include both ends, and times don't include `ends_at`.
+- A pending change holds no track, and its possession keeps its present track until the sign-off. A change that has lapsed still shows what's in its way.
+- Possessions that were stored with a clash keep their notices. An amendment may keep such a clash, and even widen it, but once it has ended it can't be made again.
+- The `line` filter takes a name with no letter or digit, so that a stored one can be found. A name that's empty, all spaces, too long or has a control character is a bad value, as is any other filter of possessions that's empty.
 - A possession or pending change that's already stored with no letter or digit in its line's name is shown, gets its notices, and can be decided or canceled. An amendment has to rename it.
+- In an amendment, a name that's too long or has a control character is refused as `plan.line`, like the plan's other fields. One that only lacks a letter or a digit is refused as `line`.
 - Mileages run from 0m 00ch to 9999m 79ch, with the lower one first, and times from 1970 to 9998.
 - The step that a reply answers decides whether it's about the notice. A reply to `DATA` is. So is one to `RCPT`, even if its words blame the login or the sender's address.
 - A notice can't be resent once a later one has been issued for its possession.
 - A `queued` notice can be dismissed once a later one has been issued for its possession, and the next is then tried within a minute, unless an earlier one is still waiting. One that's `sending` can't be.
+- While the relay turns away the connection or the login, all tries pause for a minute at a time, so that the account isn't locked. The notice after a dismissed one then takes its turn among the others.
 - An admin may disable or enable any planner but themselves, even another admin. A restart enables nobody.
 - Every planner can see and change every possession. An admin is a planner too.
