@@ -11,6 +11,7 @@ import server/row_ids { Id }
 import server/verbs { Verbs }
 import ./access { Changes }
 import ./calendar { Day }
+import ./clashes
 import ./lifecycle { Change, Possession, Refusal }
 import ./scheduler { Stored }
 
@@ -47,6 +48,7 @@ pub fn submit(edit tx: Tx, found: Stored?, change: Change) -> Submitted {
   possession = found?.possession else Possession(change.plan)
   if possession.objection_to(change) is some(refusal) { fail explain(refusal) }
   if found is some(stored) { check_none_pending(edit tx, stored.id) }
+  clashes.check(edit tx, found?.id, change)
 
   today = scheduler.today(edit tx)
   if possession.needs_sign_off(change, today) {

@@ -267,5 +267,25 @@ pub Migrations is db.Schema {
         """,
     ).ignorable(),
     db_rules.drop("notice_status_is_in_order").ignorable(),
+
+    // Two names are the same line if they have the same key. Under "C", `lower` only changes A to
+    // Z.
+    db.step(
+      "create_track_functions",
+      """
+        create function line_key(line text) returns text immutable parallel safe
+          return lower(btrim(regexp_replace(line, '  +', ' ', 'g'), ' ') collate "C");
+        create function in_chains(mileage text) returns integer immutable parallel safe
+          return split_part(mileage, 'm ', 1)::integer * 80
+            + rtrim(split_part(mileage, 'm ', 2), 'ch')::integer
+        """,
+    ).ignorable(),
+    db.step(
+      "index_possession_by_line",
+      """
+        create index concurrently if not exists possession_by_line on possession (
+          line_key(line), id, ends_at, starts_at, in_chains(from_mileage), in_chains(to_mileage), is_canceled)
+        """,
+    ),
   ]
 }

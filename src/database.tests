@@ -277,8 +277,8 @@ test "the database refuses a notice until its due day begins" {
 // ## A notice's status
 
 // No job mails this notice, so only the test changes its status.
-fn add_idle_notice() {
-  id = book(log_in("admin"), "2028-06-14")
+fn add_idle_notice(line: Str = "Up Main") {
+  id = book(log_in("admin"), "2028-06-14", line)
   expect refusal_of([add_notice(id, "provisional", none)]) == "it was saved"
 }
 
@@ -314,7 +314,7 @@ test "the database lets a notice's status change only as a try or a planner chan
 test "the database lets a waiting notice be dismissed once its own possession has a later one" {
   with_server(() => {
     add_idle_notice()
-    add_idle_notice()
+    add_idle_notice("Down Main")
     expect refusal_of([set_status(:dismissed)]) == "latest_notice_keeps_waiting"
 
     expect refusal_of([add_notice(1, "confirmed", none)]) == "it was saved"

@@ -2,14 +2,11 @@
 import time
 import server/scenarios { Reply, becomes_true, checkpoint, wait }
 import ./scenes {
-  add_planner, amend, book, cancel, column, log_in, mailed, notices_of, plan_on, sign_off, skip_to,
-  with_server,
+  add_planner, amend, book, cancel, column, log_in, mailed, night_of, notices_of, saved_rows,
+  sign_off, skip_to, with_server,
 }
 
 with scenarios
-
-// From 01:00 to 06:00 UTC.
-fn night_of(day: Str) -> Text { plan_on(day).replace("T05:30", "T06:00") }
 
 fn is_lapsed(reply: Reply) -> Bool { reply.status() == 409 and reply.text_at("code") == "lapsed" }
 
@@ -85,9 +82,9 @@ test "a cancellation never lapses, nor a booking that was for the past, though A
     begin_with("2027-03-10")
     skip_to("2027-03-08T09:00:00Z")
     expect cancel(log_in("ann"), 1, revision: 1).int_at("id") == 2
-    expect log_in("ann").post("/possessions", night_of("2027-03-10")).int_at("id") == 3
+    expect log_in("ann").post("/possessions", night_of("2027-03-10", "Down Main")).int_at("id") == 3
     skip_to("2027-03-20T09:00:00Z")
-    expect log_in("ann").post("/possessions", night_of("2027-03-10")).int_at("id") == 4
+    expect log_in("ann").post("/possessions", night_of("2027-03-10", "Up Goods")).int_at("id") == 4
     expect scenes.disable(log_in("admin"), "ann").status() == 204
 
     skip_to("2027-08-02T09:00:00Z")
@@ -113,12 +110,6 @@ type Hour = Int where -8 <= it <= 8
 
 fn skip_to_hour(hour: Hour) {
   skip_to("{(time.parse("2027-03-10T06:00:00Z") else panic("it's a time")) + 1h * hour}")
-}
-
-fn saved_rows() -> List<Text> {
-  column("select possession::text from possession order by id")
-    + column("select change::text from change order by id")
-    + column("select subject from notice order by id")
 }
 
 test "a change is saved just if its time didn't run out while it waited" (

@@ -23,7 +23,7 @@ test "a line can't be booked or renamed with no letter or digit" {
     }
 
     for index, name in ["Llŷn Branch", "7"] {
-      expect planner.post("/possessions", plan_on("2027-05-19", name)).status() == 201
+      expect planner.post("/possessions", plan_on("2027-05-20", name)).status() == 201
       expect amend(planner, id, revision: index + 1, plan_on("2027-05-19", name)).status() == 200
     }
   })

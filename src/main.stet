@@ -10,6 +10,7 @@ import server/session
 import server/session_sql
 import ./accounts
 import ./changes
+import ./clashes
 import ./database
 import ./delivery
 import ./mailer { Mailer }
@@ -61,7 +62,7 @@ pub fn main() {
         port,
         http_config,
         accounts.identify,
-        http.json_errors,
+        clashes.render_error,
         router => add_routes(edit router, outgoing),
       )
     }

@@ -93,9 +93,14 @@ pub fn plan_on(day: Str, line: Str = "Up Main") -> Text {
     .finish()
 }
 
+// From 01:00 to 06:00 UTC.
+pub fn night_of(day: Str, line: Str = "Up Main") -> Text {
+  plan_on(day, line).replace("T05:30", "T06:00")
+}
+
 // Books a possession ahead of its freeze, and returns its id.
-pub fn book(planner: TestClient, day: Str) -> Int {
-  booked = planner.post("/possessions", plan_on(day))
+pub fn book(planner: TestClient, day: Str, line: Str = "Up Main") -> Int {
+  booked = planner.post("/possessions", plan_on(day, line))
   expect booked.status() == 201
   booked.int_at("id")
 }
@@ -137,6 +142,13 @@ pub fn execute_together(statements: [Sql]) {
 
 // Has the scheduler run late, so that no notice is issued until something else sets it off.
 pub fn stall_scheduler() { execute("update possession set next_due_at = '2030-01-01'") }
+
+// Every possession, change and notice, to show that a request saved and issued nothing.
+pub fn saved_rows() -> List<Text> {
+  column("select possession::text from possession order by id")
+    + column("select change::text from change order by id")
+    + column("select subject from notice order by id")
+}
 
 // The notices that have been issued for a possession, in order, as in "final 2".
 pub fn notices_of(id: Int) -> List<Text> {

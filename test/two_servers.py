@@ -20,6 +20,7 @@ from datetime import date, timedelta
 BOOKINGS = 200
 LATE_BOOKINGS = 20
 FILTERED_BOOKINGS = 50
+BOOKING_RACES = 20
 ADMIN_RACES = 5
 ADMINS = ["admin@example.com", "cy@example.com"]
 PASSWORD = "a password for this script"
@@ -110,22 +111,23 @@ def check():
     ann = log_in("ann@example.com")
 
     # Nine weeks ahead, only the provisional notice is due. Each line has the largest name allowed.
-    longest = "\N{STEAM LOCOMOTIVE}" * 199 + "7"
+    def longest(n):
+        return "\N{STEAM LOCOMOTIVE}" * 197 + f"{n:03}"
 
     def book(n):
-        return call("POST", "/possessions", plan(63, longest), ann, n)[0]
+        return call("POST", "/possessions", plan(63, longest(n)), ann, n)[0]
 
     with ThreadPoolExecutor(8) as pool:
         statuses = list(pool.map(book, range(BOOKINGS)))
         assert statuses == [201] * BOOKINGS, statuses
-        for _ in range(LATE_BOOKINGS):
-            status, change = call("POST", "/possessions", plan(1, "Up Main"), ann)
+        for late in range(LATE_BOOKINGS):
+            status, change = call("POST", "/possessions", plan(1, f"Up Main {late}"), ann)
             assert status == 202
             path = f"/changes/{change['id']}/sign-off"
             statuses = sorted(pool.map(lambda n: call("POST", path, None, admin, n)[0], range(4)))
             assert statuses == [200, 409, 409, 409], statuses
 
-    assert call("POST", "/possessions", plan(63, longest + "x"), ann)[0] == 400
+    assert call("POST", "/possessions", plan(63, longest(0) + "x"), ann)[0] == 400
     assert call("POST", "/possessions", plan(63, "x" * 70_000), ann)[0] == 413
     assert len(call("GET", "/notices", None, ann)[1]["items"]) == 100
 
@@ -136,11 +138,12 @@ def check():
     notices = mails_to("operations@example.com")
     subjects = {mail["subject"] for mail in notices}
     assert len(notices) == len(subjects) == BOOKINGS + 3 * LATE_BOOKINGS, len(notices)
-    assert sum(longest in mail.get_content() for mail in notices) == BOOKINGS
+    bodies = [mail.get_content() for mail in notices]
+    assert all(sum(longest(n) in body for body in bodies) == 1 for n in range(BOOKINGS))
 
     # Five weeks ahead, the confirmed notice is due too, and goes though the first is turned down.
     def book_filtered(n):
-        return call("POST", "/possessions", plan(35, FILTERED_LINE), ann, n)[0]
+        return call("POST", "/possessions", plan(35, f"{FILTERED_LINE} {n}"), ann, n)[0]
 
     with ThreadPoolExecutor(8) as pool:
         assert set(pool.map(book_filtered, range(FILTERED_BOOKINGS))) == {201}
@@ -148,6 +151,26 @@ def check():
     wait_until(lambda: not has("queued") and not has("sending"))
     assert len(has("refused")) == len(turned_down) == FILTERED_BOOKINGS, len(turned_down)
     assert len(mails_to("operations@example.com")) == len(notices) + FILTERED_BOOKINGS
+
+
+def check_double_bookings():
+    """Twenty bookings for one night go to both servers at once, under two spellings of the line."""
+    admin = log_in(ADMINS[0])
+
+    def book(days_ahead, n):
+        return call("POST", "/possessions", plan(days_ahead, ["Up Main", "UP MAIN"][n // 10]), admin, n)
+
+    with ThreadPoolExecutor(20) as pool:
+        for days_ahead in range(250, 250 + BOOKING_RACES):
+            replies = list(pool.map(book, [days_ahead] * 20, range(20)))
+            assert sorted(status for status, _ in replies) == [201] + [409] * 19, replies
+            winners = [body["id"] for status, body in replies if status == 201]
+            refusals = [(body["code"], body["clashes_with"]) for status, body in replies if status == 409]
+            assert refusals == [("clash", winners)] * 19, replies
+
+        # Nobody is turned away for booking the same line at the same moment, on another night.
+        replies = list(pool.map(book, range(400, 600), list(range(20)) * 10))
+        assert all(status == 201 for status, _ in replies), replies
 
 
 def check_admins():
@@ -183,6 +206,7 @@ servers = [
 ]
 try:
     check()
+    check_double_bookings()
     check_admins()
 finally:
     for server in servers:

@@ -1,0 +1,148 @@
+// A booking or an amendment is refused if it would close track that's already closed.
+import tasks
+import server/scenarios { Reply, TestClient }
+import ./scenes { add_planner, amend, cancel, log_in, night_of, saved_rows, skip_to, with_server }
+
+with scenarios
+
+fn ann_and_bo() -> (TestClient, TestClient) {
+  skip_to("2027-01-07T09:00:00Z")
+  (add_planner("ann"), add_planner("bo"))
+}
+
+fn booked(planner: TestClient, plan: Str) -> Int {
+  reply = planner.post("/possessions", plan)
+  expect reply.status() == 201
+  reply.int_at("id")
+}
+
+fn is_clash(reply: Reply, ids: [Int]) -> Bool {
+  reply.status() == 409
+    and reply.text_at("code") == "clash"
+    and reply.json_at("clashes_with") == json.encode(ids)
+}
+
+fn between(plan: Str, low: Str, high: Str) -> Text {
+  plan.replace(`"12m 40ch","to_mileage":"14m 05ch"`, "\"{low}\",\"to_mileage\":\"{high}\"")
+}
+
+fn during(plan: Str, start: Str, end: Str) -> Text {
+  plan.replace(`T06:00:00Z"}`, "T{end}:00Z\"}").replace(`T01:00:00Z",`, "T{start}:00Z\",")
+}
+
+test "a booking is refused if it shares a line, a mileage and a moment with a possession" {
+  with_server(() => {
+    (ann, bo) = ann_and_bo()
+    june = night_of("2027-06-16")
+    a = booked(ann, june)
+
+    (before, respelled) = (saved_rows(), night_of("2027-06-16", " up  MAIN"))
+    expect is_clash(bo.post("/possessions", between(respelled, "14m 05ch", "15m 00ch")), [a])
+    expect saved_rows() == before
+
+    b = booked(bo, between(respelled, "14m 06ch", "15m 00ch"))
+    expect bo.get("/possessions/{b}").text_at("plan.line") == " up  MAIN"
+    c = booked(bo, during(june, "06:00", "09:00"))
+    for line in ["Down Main", "Up-Main"] { _ = booked(bo, night_of("2027-06-16", line)) }
+
+    across = during(between(june, "13m 00ch", "14m 40ch"), "05:59", "06:01")
+    expect is_clash(bo.post("/possessions", across), [a, b, c])
+  })
+}
+
+test "mileages are compared as distances, and a possession may end just as another starts" {
+  with_server(() => {
+    (planner, june) = (log_in("admin"), night_of("2027-06-16"))
+    a = booked(planner, june)
+    for (low, high) in [("9m 79ch", "12m 40ch"), ("2m 0ch", "100m 0ch"), ("13m 0ch", "13m 0ch")] {
+      expect is_clash(planner.post("/possessions", between(june, low, high)), [a])
+    }
+
+    early = during(june, "00:00", "01:00")
+    expect is_clash(planner.post("/possessions", early.replace("T01:00:00", "T01:00:00.001")), [a])
+    _ = booked(planner, early)
+    _ = booked(planner, between(june, "9m 79ch", "12m 39ch"))
+    _ = booked(planner, between(june, "120m 0ch", "9999m 79ch"))
+  })
+}
+
+test "names differ unless it's only in the case of A to Z or in spare spaces" {
+  with_server(() => {
+    planner = log_in("admin")
+    a = booked(planner, night_of("2027-06-16", "Llŷn Branch Iz"))
+    for same in ["LLŷN BRANCH IZ", "llŷn branch iz", "  Llŷn     Branch  Iz   "] {
+      expect is_clash(planner.post("/possessions", night_of("2027-06-16", same)), [a])
+    }
+
+    for other in [
+      "LlŶn Branch Iz",
+      "Lly\u{302}n Branch Iz",
+      "Llŷn Branch İz",
+      "LlŷnBranch Iz",
+      "Llŷn\u{A0}Branch Iz",
+      "Llŷn Branch Iz\u{A0}",
+      "Llŷn Branch Iz\u{200B}",
+      "Llŷn Branch",
+      "Llŷn Branch %",
+    ] {
+      _ = booked(planner, night_of("2027-06-16", other))
+    }
+  })
+}
+
+test "an amendment can't move onto another possession until that's canceled" {
+  with_server(() => {
+    (ann, _) = ann_and_bo()
+    june = night_of("2027-06-16")
+    (a, b) = (booked(ann, june), booked(ann, night_of("2027-06-17")))
+    expect is_clash(amend(ann, b, revision: 1, june), [a])
+    expect ann.get("/possessions/{b}").int_at("revision") == 1
+    expect amend(ann, b, revision: 2, june).text_at("code") == "out_of_date"
+
+    expect amend(ann, a, revision: 1, during(june, "01:00", "07:00")).status() == 200
+    expect cancel(ann, a, revision: 2).status() == 200
+    expect amend(ann, b, revision: 1, june).status() == 200
+  })
+}
+
+test "every other refusal comes before a clash" {
+  with_server(() => {
+    (planner, june) = (log_in("admin"), night_of("2027-06-16"))
+    _ = booked(planner, june)
+    (gone, held) =
+      (booked(planner, night_of("2027-06-17")), booked(planner, night_of("2027-06-18")))
+    expect cancel(planner, gone, revision: 1).status() == 200
+    expect amend(planner, held, revision: 1, night_of("2027-03-10")).status() == 202
+
+    expect amend(planner, gone, revision: 2, june).text_at("code") == "canceled"
+    expect amend(planner, held, revision: 1, june).text_at("code") == "change_pending"
+    expect amend(planner, held + 1, revision: 1, june).status() == 404
+  })
+}
+
+test "a booking that was refused can be sent again under its idempotency key" {
+  with_server(() => {
+    (planner, june) = (log_in("admin"), night_of("2027-06-16"))
+    (a, keyed) = (booked(planner, june), planner.with_header("idempotency-key", "k"))
+    expect is_clash(keyed.post("/possessions", june), [a])
+    expect cancel(planner, a, revision: 1).status() == 200
+    expect booked(keyed, june) == booked(keyed, june)
+  })
+}
+
+test "when a track is booked and moved onto at once, one possession gets it" {
+  set_time_limit(5m)
+  with_server(() => {
+    planner = log_in("admin")
+    moved = booked(planner, night_of("2027-09-16"))
+    replies = simulate(only: [], () => {
+      tasks.map_index(3, i => {
+        plan = night_of("2027-09-15", if i == 1 { "UP MAIN" } else { "Up Main" })
+        if i == 0 { amend(planner, moved, 1, plan) } else { planner.post("/possessions", plan) }
+      })
+    })
+
+    winner = replies.first_where(reply => reply.status() < 300) else panic("one is saved")
+    expect replies.count(reply => is_clash(reply, [winner.int_at("id")])) == 2
+  })
+}
