@@ -1,6 +1,7 @@
 // Every booking, amendment and cancellation, with who made it and who signed it off. One that needs
 // a sign-off waits here, and can't be edited, so what's saved is what the signer saw.
 import error
+import format { Flat }
 import json { Json }
 import sql { Row }
 import server/db { Page, Tx }
@@ -16,8 +17,8 @@ import ./lifecycle { Change, Possession, Refusal }
 import ./scheduler { Stored }
 
 pub fn add_routes(edit router: http.Router<Text>) {
-  router.read("GET /changes", list)
-  router.read("GET /changes/:id", show)
+  router.query("GET /changes", list)
+  router.query("GET /changes/:id", show)
   router.change("POST /changes/:id/sign-off", sign_off)
   router.change("POST /changes/:id/reject", reject)
 }
@@ -39,7 +40,19 @@ pub data Record is Json, Row {
 
 pub Record is row_ids.Searchable { skip change }
 
-pub type Submitted = saved(Stored) | pending(Record)
+pub data View is Json { record: Flat<Record>, clashes_with: List<Int> }
+
+fn view(edit tx: Tx, record: Record) -> View {
+  clashes_with = if record.status == :pending {
+    clashes.in_the_way(edit tx, record.possession_id, record.change)
+  } else {
+    []
+  }
+
+  View { record: Flat(record), clashes_with }
+}
+
+pub type Submitted = saved(Stored) | pending(View)
 
 // Saves a change, or holds it for a sign-off. If no possession is `found`, the change books one.
 pub fn submit(edit tx: Tx, found: Stored?, change: Change) -> Submitted {
@@ -52,7 +65,8 @@ pub fn submit(edit tx: Tx, found: Stored?, change: Change) -> Submitted {
 
   today = scheduler.today(edit tx)
   if possession.needs_sign_off(change, today) {
-    return :pending(add_record(edit tx, found?.id, change, :pending))
+    record = add_record(edit tx, found?.id, change, :pending)
+    return :pending(view(edit tx, record))
   }
 
   stored = found else scheduler.add(edit tx, possession)
@@ -86,14 +100,17 @@ fn add_record(edit tx: Tx, possession_id: Int?, change: Change, status: Status) 
     """))
 }
 
-fn sign_off(signer: SignedIn<Text>, edit tx: Tx, id: Int) -> Record {
+fn sign_off(signer: SignedIn<Text>, edit tx: Tx, id: Int) -> View {
   record = find_pending(edit tx, id)
-  now = scheduler.now(edit tx)
+  if signer.id == record.change.author_id { fail explain(:own_change) }
 
-  // Its author is refused below, with `own_change`.
-  if signer.id != record.change.author_id and record.change.has_lapsed(record.proposed_at, now) {
+  now = scheduler.now(edit tx)
+  if record.change.has_lapsed(record.proposed_at, now) {
     fail error.conflict("Its time ran out while it waited, so reject it.", code: "lapsed")
   }
+
+  // It held no track while it waited.
+  clashes.check(edit tx, record.possession_id, record.change)
 
   stored = match record.possession_id {
     some(known) => row.required(tx.find_for_update<Stored>(access.possessions(), known))
@@ -105,7 +122,7 @@ fn sign_off(signer: SignedIn<Text>, edit tx: Tx, id: Int) -> Record {
 }
 
 // Its author may do this too, to withdraw it.
-fn reject(planner: SignedIn<Text>, edit tx: Tx, id: Int) -> Record {
+fn reject(planner: SignedIn<Text>, edit tx: Tx, id: Int) -> View {
   record = find_pending(edit tx, id)
   decide(edit tx, id, record.possession_id, :rejected, planner)
 }
@@ -125,13 +142,15 @@ fn decide(
   possession_id: Int?,
   status: Status,
   planner: SignedIn<Text>,
-) -> Record {
-  row.required(tx.execute_one<Record>("""
+) -> View {
+  record = row.required(tx.execute_one<Record>("""
     update {access.changes()}
     set possession_id = {possession_id}, status = {status},
       decided_by = {planner.id}, decided_at = now()
     where id = {id} returning *
     """))
+
+  view(edit tx, record)
 }
 
 fn apply(edit tx: Tx, stored: Stored, record: Record, signer: Str?, today: Day) -> Stored {
@@ -159,11 +178,15 @@ fn explain(refusal: Refusal) -> error.Error {
 
 data Filter is http.Query { possession_id: Int? = none, status: Status? = none }
 
-fn list(_: SignedIn<Text>, filter: Filter, paging: owned.Wanted<100>) -> Page<Record> {
+fn list(_: SignedIn<Text>, edit tx: Tx, filter: Filter, paging: owned.Wanted<100>) -> Page<View> {
   var rows = access.changes()
   if filter.possession_id is some(id) { rows = rows.where("possession_id = {id}") }
   if filter.status is some(status) { rows = rows.where("status = {status}") }
-  db.page<Record>(rows, "id", paging.page())
+  page = tx.page<Record>(rows, "id", paging.page())
+  Page { items: page.items.map(record => view(edit tx, record)), next: page.next }
 }
 
-fn show(_: SignedIn<Text>, id: Int) -> Record { error.found(db.find<Record>(access.changes(), id)) }
+fn show(_: SignedIn<Text>, edit tx: Tx, id: Int) -> View {
+  record = error.found(tx.find<Record>(access.changes(), id))
+  view(edit tx, record)
+}

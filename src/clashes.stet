@@ -37,7 +37,7 @@ fn present_clashes() -> sql.Rows<Clash> {
 
 // The possessions that a change would clash with, apart from any that its possession already does.
 // It has to read a B-tree, since through a GiST index Postgres can miss a race between bookings.
-fn in_the_way(edit tx: Tx, possession_id: Int?, change: Change) -> List<Int> {
+pub fn in_the_way(edit tx: Tx, possession_id: Int?, change: Change) -> List<Int> {
   if change.is_canceled { return [] }
 
   plan = change.plan

@@ -1,7 +1,10 @@
-// A booking or an amendment is refused if it would close track that's already closed.
+// A booking, an amendment or a sign-off is refused if it would close track that's already closed.
 import tasks
-import server/scenarios { Reply, TestClient }
-import ./scenes { add_planner, amend, cancel, log_in, night_of, saved_rows, skip_to, with_server }
+import server/scenarios { Reply, TestClient, becomes_true, checkpoint, wait }
+import ./scenes {
+  add_planner, amend, cancel, column, log_in, mailed, night_of, notices_of, saved_rows, sign_off,
+  skip_to, with_server,
+}
 
 with scenarios
 
@@ -144,5 +147,97 @@ test "when a track is booked and moved onto at once, one possession gets it" {
 
     winner = replies.first_where(reply => reply.status() < 300) else panic("one is saved")
     expect replies.count(reply => is_clash(reply, [winner.int_at("id")])) == 2
+  })
+}
+
+// ## Sign-offs
+
+// Returns the id of a change that's been held, with nothing in its way.
+fn held(reply: Reply) -> Int {
+  expect reply.status() == 202 and reply.json_at("clashes_with") == "[]"
+  reply.int_at("id")
+}
+
+// Ann books possession 1 for March 10, and it's frozen by March 1.
+fn with_march_frozen() -> (TestClient, TestClient) {
+  _ = booked(ann_and_bo().0, night_of("2027-03-10"))
+  skip_to("2027-03-01T09:00:00Z")
+  expect becomes_true(5s, () => notices_of(1).size == 3)
+  (log_in("ann"), log_in("bo"))
+}
+
+test "a possession keeps its track until its cancellation or its move is signed off" {
+  cancels = each(true, false)
+  with_server(() => {
+    (ann, bo) = with_march_frozen()
+    change =
+      held(if cancels { cancel(ann, 1, 1) } else { amend(ann, 1, 1, night_of("2027-06-16")) })
+    expect is_clash(bo.post("/possessions", night_of("2027-03-10")), [1])
+    expect bo.get("/changes?status=pending").int_at("items.size") == 1
+
+    expect sign_off(bo, change).status() == 200
+    _ = held(bo.post("/possessions", night_of("2027-03-10")))
+  })
+}
+
+test "a sign-off that would clash is refused, and can be tried again until it lapses" {
+  clears_the_way = each(true, false)
+  with_server(() => {
+    (ann, bo) = ann_and_bo()
+    first = held(ann.post("/possessions", night_of("2027-01-13")))
+    second = held(ann.post("/possessions", night_of("2027-01-13")))
+    signed = sign_off(bo, first)
+    a = signed.int_at("possession_id")
+    expect signed.json_at("clashes_with") == "[]"
+    expect bo.get("/changes/{second}").json_at("clashes_with") == "[{a}]"
+    listed = bo.get("/changes")
+    expect listed.json_at("items.0.clashes_with") == "[]"
+      and listed.json_at("items.1.clashes_with") == "[{a}]"
+
+    (before, own) = (saved_rows(), sign_off(ann, second))
+    expect own.status() == 403 and own.text_at("code") == "own_change"
+    expect is_clash(sign_off(bo, second), [a]) and saved_rows() == before
+    expect bo.get("/changes/{second}").text_at("status") == "pending"
+    expect column("select distinct possession_id from notice") == ["{a}"]
+
+    if clears_the_way {
+      expect sign_off(bo, held(cancel(ann, a, revision: 1))).status() == 200
+      wait(10s)
+      since = checkpoint()
+      b = sign_off(bo, second).int_at("possession_id")
+      wait(10s)
+      expect mailed(since) == ["provisional", "confirmed", "final"].map(stage => {
+        "Possession {b}: {stage} notice, version 1 (Up Main)"
+      })
+    } else {
+      skip_to("2027-01-13T06:00:00Z")
+      signer = log_in("bo")
+      expect sign_off(signer, second).text_at("code") == "lapsed"
+      expect signer.get("/changes/{second}").json_at("clashes_with") == "[{a}]"
+      expect signer.post("/changes/{second}/reject", "").json_at("clashes_with") == "[]"
+      expect sign_off(signer, second).text_at("code") == "not_pending"
+    }
+  })
+}
+
+test "when a sign-off races a booking for the same track, one of them gets it" {
+  set_time_limit(5m)
+  (booking_delay, sign_off_delay) = each((0ms, 0ms), (200ms, 0ms), (0ms, 200ms))
+  with_server(() => {
+    (ann, bo) = with_march_frozen()
+    change = held(amend(ann, 1, revision: 1, night_of("2027-06-16")))
+    replies = simulate(only: [], () => {
+      tasks.map_index(2, i => {
+        wait(if i == 0 { booking_delay } else { sign_off_delay })
+        if i == 0 { ann.post("/possessions", night_of("2027-06-16")) } else { sign_off(bo, change) }
+      })
+    })
+
+    if replies[1].status() == 200 {
+      expect is_clash(replies[0], [1]) and notices_of(1)[3..] == ["final 2"]
+    } else {
+      expect replies[0].status() == 201 and is_clash(replies[1], [replies[0].int_at("id")])
+      expect notices_of(1).size == 3
+    }
   })
 }

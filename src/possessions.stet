@@ -55,14 +55,14 @@ fn view(stored: Stored, today: Day) -> View {
 }
 
 // The possession as it's been saved, or with 202, a change that's waiting for a sign-off.
-type Answer = booked(View) | changed(View) | pending(changes.Record)
+type Answer = booked(View) | changed(View) | pending(changes.View)
 
 Answer is http.Reply {
   fn respond(take self) -> http.Response {
     match self {
       :booked(shown) => http.json(201, json.encode(shown))
       :changed(shown) => http.json(200, json.encode(shown))
-      :pending(record) => http.json(202, json.encode(record))
+      :pending(shown) => http.json(202, json.encode(shown))
     }
   }
 }
@@ -75,7 +75,7 @@ fn submit(edit tx: Tx, found: Stored?, change: Change) -> Answer {
       shown = view(stored, scheduler.today(edit tx))
       if found is none { :booked(shown) } else { :changed(shown) }
     }
-    :pending(record) => :pending(record)
+    :pending(shown) => :pending(shown)
   }
 }
 
