@@ -287,5 +287,32 @@ pub Migrations is db.Schema {
           line_key(line), id, ends_at, starts_at, in_chains(from_mileage), in_chains(to_mileage), is_canceled)
         """,
     ),
+
+    // A possession may keep a clash that it has, but can't gain one. At revision 0 it isn't booked
+    // yet, so it has none. This also stops an earlier build, which makes no check of its own.
+    db.step(
+      "no_new_clash",
+      """
+        create function clash(other possession, it possession) returns boolean immutable parallel safe
+          return other.id <> it.id and not other.is_canceled and not it.is_canceled
+            and line_key(other.line) = line_key(it.line)
+            and in_chains(other.from_mileage) <= in_chains(it.to_mileage)
+            and in_chains(other.to_mileage) >= in_chains(it.from_mileage)
+            and other.starts_at < it.ends_at and other.ends_at > it.starts_at;
+        create function check_no_new_clash() returns trigger language plpgsql as $$
+        begin
+          if exists (
+            select 1 from possession other
+            where clash(other, new) and (old.revision = 0 or not clash(other, old))
+          ) then
+            raise exclusion_violation using constraint = 'no_new_clash';
+          end if;
+          return null;
+        end $$;
+        create trigger no_new_clash after update on possession for each row
+          when (new.revision <> old.revision and not new.is_canceled)
+          execute function check_no_new_clash()
+        """,
+    ).ignorable(),
   ]
 }

@@ -175,6 +175,47 @@ test "the database refuses a sign-off once the change's time has run out" {
   })
 }
 
+// ## Clashes
+
+// Possession 1 is on Up Main from 12m 40ch to 14m 05ch, and from 01:00 to 05:30 on June 16.
+const edges_of_a_clash: List<(Text, Text, Text, Text, Text, Bool)> = [
+  (" UP  main ", "14m 05ch", "15m 00ch", "05:29", "09:00", true),
+  ("Up Main", "9m 00ch", "12m 40ch", "00:00", "01:01", true),
+  ("Up-Main", "12m 40ch", "14m 05ch", "01:00", "05:30", false),
+  ("Up Main", "14m 06ch", "15m 00ch", "01:00", "05:30", false),
+  ("Up Main", "9m 00ch", "12m 39ch", "01:00", "05:30", false),
+  ("Up Main", "12m 40ch", "14m 05ch", "05:30", "09:00", false),
+  ("Up Main", "12m 40ch", "14m 05ch", "00:00", "01:00", false),
+]
+
+test "the database refuses a booking or a move that makes a clash" {
+  (line, low, high, start, end, clashes) = edges_of_a_clash[each(0..edges_of_a_clash.size)]
+  is_move = each(false, true)
+  (starts_at, ends_at) = ("2027-06-16 {start}Z", "2027-06-16 {end}Z")
+  plan: Sql = "{line}, {low}, {high}, {starts_at}::timestamptz, {ends_at}::timestamptz"
+  with_server(() => {
+    _ = book(log_in("admin"), "2027-06-16")
+    refusal = if is_move {
+      _ = book(log_in("admin"), "2027-06-17")
+      refusal_of([
+        "update possession set (revision, line, from_mileage, to_mileage, starts_at, ends_at) = (2, {plan}) where id = 2",
+        record_as_saved,
+      ])
+    } else {
+      refusal_of([
+        """
+          insert into possession (revision, is_canceled, line, from_mileage, to_mileage, starts_at, ends_at)
+          values (0, false, {plan})
+          """,
+        "update possession set revision = 1 where id = 2",
+        record_as_saved,
+      ])
+    }
+
+    expect refusal == if clashes { "no_new_clash" } else { "it was saved" }
+  })
+}
+
 // ## What can't be edited
 
 test "the database refuses to edit or remove a pending change, even as it's decided" {
