@@ -4,9 +4,10 @@ import json { Json }
 import sql { Row }
 import server/db { Tx }
 import server/http
-import ./access
+import ./access { Possessions }
 import ./lifecycle { Change }
 import ./plans { Plan }
+import ./scheduler { Stored }
 
 const most_shown = 100
 
@@ -33,6 +34,18 @@ fn present_clashes() -> sql.Rows<Clash> {
     select id, line, from_mileage, to_mileage, starts_at, ends_at from {access.possessions()}
     where not is_canceled
     """)
+}
+
+pub data Listed is Row { stored: Stored, clashes_with: List<Int> }
+
+// These possessions, each with those that it clashes with now.
+pub fn listed(possessions: sql.Rows<Possessions>) -> sql.Rows<Listed> {
+  """
+    select possession.*, array(
+      select clash.other_id from {present_clashes()} clash where clash.id = possession.id
+      order by clash.other_id limit {most_shown}) as clashes_with
+    from {possessions}
+    """
 }
 
 // The possessions that a change would clash with, apart from any that its possession already does.

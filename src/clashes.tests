@@ -2,36 +2,11 @@
 import tasks
 import server/scenarios { Reply, TestClient, becomes_true, checkpoint, wait }
 import ./scenes {
-  add_planner, amend, cancel, column, log_in, mailed, night_of, notices_of, saved_rows, sign_off,
-  skip_to, with_server,
+  ann_and_bo, between, booked, during, is_clash, add_planner, amend, cancel, column, log_in, mailed,
+  night_of, notices_of, saved_rows, sign_off, skip_to, with_server,
 }
 
 with scenarios
-
-fn ann_and_bo() -> (TestClient, TestClient) {
-  skip_to("2027-01-07T09:00:00Z")
-  (add_planner("ann"), add_planner("bo"))
-}
-
-fn booked(planner: TestClient, plan: Str) -> Int {
-  reply = planner.post("/possessions", plan)
-  expect reply.status() == 201
-  reply.int_at("id")
-}
-
-fn is_clash(reply: Reply, ids: [Int]) -> Bool {
-  reply.status() == 409
-    and reply.text_at("code") == "clash"
-    and reply.json_at("clashes_with") == json.encode(ids)
-}
-
-fn between(plan: Str, low: Str, high: Str) -> Text {
-  plan.replace(`"12m 40ch","to_mileage":"14m 05ch"`, "\"{low}\",\"to_mileage\":\"{high}\"")
-}
-
-fn during(plan: Str, start: Str, end: Str) -> Text {
-  plan.replace(`T06:00:00Z"}`, "T{end}:00Z\"}").replace(`T01:00:00Z",`, "T{start}:00Z\",")
-}
 
 test "a booking is refused if it shares a line, a mileage and a moment with a possession" {
   with_server(() => {
@@ -104,7 +79,11 @@ test "an amendment can't move onto another possession until that's canceled" {
 
     expect amend(ann, a, revision: 1, during(june, "01:00", "07:00")).status() == 200
     expect cancel(ann, a, revision: 2).status() == 200
-    expect amend(ann, b, revision: 1, june).status() == 200
+    moved = amend(ann, b, revision: 1, june)
+    expect moved.status() == 200 and moved.json_at("clashes_with") == "[]"
+    for id in [a, b] {
+      expect ann.get("/possessions/{id}").json_at("clashes_with") == "[]"
+    }
   })
 }
 

@@ -10,6 +10,7 @@ import server/verbs { Verbs }
 import ./access { Possessions }
 import ./calendar { Day, Stage }
 import ./changes
+import ./clashes { Listed }
 import ./lifecycle { Change }
 import ./plans { Plan }
 import ./scheduler { Stored }
@@ -32,11 +33,13 @@ data View is Json {
   is_frozen: Bool,
   week_starts_on: Date,
   notices_due_on: DueDays,
+  clashes_with: List<Int>,
 }
 
 View is row_ids.Searchable { skip plan, notices_due_on }
 
-fn view(stored: Stored, today: Day) -> View {
+fn view(listed: Listed, today: Day) -> View {
+  stored = listed.stored
   plan = stored.possession.plan
   week = plan.week()
   View {
@@ -51,7 +54,13 @@ fn view(stored: Stored, today: Day) -> View {
       confirmed: calendar.date_of(Stage.confirmed.due_day(week)),
       final: calendar.date_of(Stage.final.due_day(week)),
     },
+    clashes_with: listed.clashes_with,
   }
+}
+
+fn find_view(edit tx: Tx, id: Int) -> View {
+  listed = error.found(tx.find<Listed>(clashes.listed(access.possessions().read_only()), id))
+  view(listed, scheduler.today(edit tx))
 }
 
 // The possession as it's been saved, or with 202, a change that's waiting for a sign-off.
@@ -72,7 +81,7 @@ fn submit(edit tx: Tx, found: Stored?, change: Change) -> Answer {
 
   match changes.submit(edit tx, found, change) {
     :saved(stored) => {
-      shown = view(stored, scheduler.today(edit tx))
+      shown = find_view(edit tx, stored.id)
       if found is none { :booked(shown) } else { :changed(shown) }
     }
     :pending(shown) => :pending(shown)
@@ -125,12 +134,9 @@ fn cancel(planner: SignedIn<Text>, edit tx: Tx, id: Int, wanted: Cancellation) -
 }
 
 fn list(_: SignedIn<Text>, edit tx: Tx, paging: owned.Wanted<100>) -> Page<View> {
-  page = tx.page<Stored>(access.possessions(), "id", paging.page())
+  page = tx.page<Listed>(clashes.listed(access.possessions().read_only()), "id", paging.page())
   today = scheduler.today(edit tx)
-  Page { items: page.items.map(stored => view(stored, today)), next: page.next }
+  Page { items: page.items.map(listed => view(listed, today)), next: page.next }
 }
 
-fn show(_: SignedIn<Text>, edit tx: Tx, id: Int) -> View {
-  stored = error.found(tx.find<Stored>(access.possessions(), id))
-  view(stored, scheduler.today(edit tx))
-}
+fn show(_: SignedIn<Text>, edit tx: Tx, id: Int) -> View { find_view(edit tx, id) }

@@ -42,6 +42,40 @@ pub fn with_own_relay(scene: fn()) {
   )
 }
 
+// How many migrations the last release that allowed clashes had.
+const steps_before_clashes = 32
+
+// Begins on January 7, as that release would have left things if it had taken these bookings, which
+// get the ids from 1. The server then migrates its database.
+pub fn with_earlier_bookings(plans: [Text], scene: fn()) {
+  settings = settings_with(mail_relay_address("smtp"))
+  steps = database.Migrations.steps[..steps_before_clashes]
+  listed = "[{plans.join(",")}]"
+  test_db.run(main.main, steps, autostart: false, settings: settings.map(it => it[..]), () => {
+    skip_to("2027-01-07T09:00:00Z")
+    execute_together([
+      "insert into st_member (id, name, stamp) values ('earlier', 'earlier@example.com', '')",
+      """
+        insert into possession (
+          revision, is_canceled, next_stage, next_due_at, line, from_mileage, to_mileage, starts_at, ends_at)
+        select 0, false, 'provisional', now(), line, from_mileage, to_mileage, starts_at, ends_at
+        from json_populate_recordset(null::possession, {listed}::json)
+        """,
+      "update possession set revision = 1",
+      """
+        insert into change (
+          possession_id, status, author_id, revision, is_canceled, line, from_mileage, to_mileage, starts_at, ends_at)
+        select id, 'saved', 'earlier', 1, false, line, from_mileage, to_mileage, starts_at, ends_at
+        from possession order by id
+        """,
+    ])
+
+    start([])
+    expect becomes_true(10s, () => anonymous().get("/healthz").end is :status(200))
+    scene()
+  })
+}
+
 pub fn try_login(name: Str, typed: Str = password) -> Reply {
   body = json.object().put("name", "{name}@example.com").put("password", typed).finish()
   anonymous().post("/login", body)
@@ -158,4 +192,33 @@ pub fn notices_of(id: Int) -> List<Text> {
 // The subjects of the notices that have reached the relay, in order.
 pub fn mailed(since: Checkpoint) -> List<Text> {
   since.outgoing_calls("MAIL operations@example.com").map(call => call.header("subject"))
+}
+
+// ## Clashes
+
+// Goes back to January 7, and adds two planners.
+pub fn ann_and_bo() -> (TestClient, TestClient) {
+  skip_to("2027-01-07T09:00:00Z")
+  (add_planner("ann"), add_planner("bo"))
+}
+
+pub fn booked(planner: TestClient, plan: Str) -> Int {
+  reply = planner.post("/possessions", plan)
+  expect reply.status() == 201
+  reply.int_at("id")
+}
+
+pub fn is_clash(reply: Reply, ids: [Int]) -> Bool {
+  reply.status() == 409
+    and reply.text_at("code") == "clash"
+    and reply.json_at("clashes_with") == json.encode(ids)
+}
+
+// A plan from `night_of`, with other mileages or other times of day.
+pub fn between(plan: Str, low: Str, high: Str) -> Text {
+  plan.replace(`"12m 40ch","to_mileage":"14m 05ch"`, "\"{low}\",\"to_mileage\":\"{high}\"")
+}
+
+pub fn during(plan: Str, start: Str, end: Str) -> Text {
+  plan.replace(`T06:00:00Z"}`, "T{end}:00Z\"}").replace(`T01:00:00Z",`, "T{start}:00Z\",")
 }
