@@ -48,6 +48,10 @@ pub fn listed(possessions: sql.Rows<Possessions>) -> sql.Rows<Listed> {
     """
 }
 
+pub fn is_clashing() -> sql.Where<Possessions> {
+  "exists (select 1 from {present_clashes()} clash where clash.id = possession.id)"
+}
+
 // The possessions that a change would clash with, apart from any that its possession already does.
 // It has to read a B-tree, since through a GiST index Postgres can miss a race between bookings.
 pub fn in_the_way(edit tx: Tx, possession_id: Int?, change: Change) -> List<Int> {

@@ -59,6 +59,7 @@ test "a possession that's stored with a blank name gets its notices, and can be 
   with_server(() => {
     store_blank_names()
     expect log_in("ann").get("/possessions").text_at("items.0.plan.line") == blank
+    expect scenes.listed_ids(log_in("ann"), "line=%E2%80%8B") == [1]
 
     since = checkpoint()
     skip_to("2027-03-20T00:00:00Z")

@@ -1,6 +1,7 @@
 // The routes for possessions.
 import error
 import json { Json }
+import sql
 import time { Date }
 import server/db { Page, Tx }
 import server/http { Created, SignedIn }
@@ -12,7 +13,7 @@ import ./calendar { Day, Stage }
 import ./changes
 import ./clashes { Listed }
 import ./lifecycle { Change }
-import ./plans { Plan }
+import ./plans { LineName, Plan }
 import ./scheduler { Stored }
 
 pub fn add_routes(edit router: http.Router<Text>) {
@@ -133,8 +134,53 @@ fn cancel(planner: SignedIn<Text>, edit tx: Tx, id: Int, wanted: Cancellation) -
   submit(edit tx, stored, change)
 }
 
-fn list(_: SignedIn<Text>, edit tx: Tx, paging: owned.Wanted<100>) -> Page<View> {
-  page = tx.page<Listed>(clashes.listed(access.possessions().read_only()), "id", paging.page())
+// It needs no letter or digit, since a stored name may have none.
+type SoughtLine = LineName where not it.trim_chars(" ").is_empty(), "must have more than spaces"
+
+type SoughtDate = Date where 1970 <= it.year <= 9998, "must be from 1970 to 9998"
+
+// A plain Bool would also take words such as "1" and "on".
+data Flag { value: Bool }
+
+Flag is Shown, FromText {
+  misfit = "must be true or false"
+
+  fn text(self) -> Text { "{@value}" }
+
+  fn read(text: Str) -> Flag? {
+    if text == "true" or text == "false" { Flag { value: text == "true" } } else { none }
+  }
+}
+
+data Filter {
+  line: SoughtLine? = none,
+  week: SoughtDate? = none,
+  is_canceled: Flag? = none,
+  is_clashing: Flag? = none,
+}
+
+// An empty value is refused, so that it can't pass for a filter that was applied.
+Filter is http.Query { null_is_none = false }
+
+fn Filter.rows(self) -> sql.Rows<Possessions> {
+  var rows = access.possessions().read_only()
+  if @line is some(line) { rows = rows.where("line_key(line) = line_key({line})") }
+  if @week is some(date) {
+    week = calendar.week_of(date.day_number())
+    (start, end) = (calendar.start_of(week), calendar.start_of(week + 7))
+    rows = rows.where("starts_at < {end} and ends_at > {start}")
+  }
+
+  if @is_canceled is some(flag) { rows = rows.where("is_canceled = {flag.value}") }
+  if @is_clashing is some(flag) {
+    rows = rows.where("({clashes.is_clashing()}) = {flag.value}")
+  }
+
+  rows
+}
+
+fn list(_: SignedIn<Text>, edit tx: Tx, filter: Filter, paging: owned.Wanted<100>) -> Page<View> {
+  page = tx.page<Listed>(clashes.listed(filter.rows()), "id", paging.page())
   today = scheduler.today(edit tx)
   Page { items: page.items.map(listed => view(listed, today)), next: page.next }
 }

@@ -222,3 +222,14 @@ pub fn between(plan: Str, low: Str, high: Str) -> Text {
 pub fn during(plan: Str, start: Str, end: Str) -> Text {
   plan.replace(`T06:00:00Z"}`, "T{end}:00Z\"}").replace(`T01:00:00Z",`, "T{start}:00Z\",")
 }
+
+// The ids of the possessions that a query lists, over all of its pages.
+pub fn listed_ids(planner: TestClient, query: Str) -> List<Int> {
+  var ids = List<Int>(), after = ""
+  loop {
+    page = planner.get("/possessions?{query}{after}")
+    for index in 0..page.int_at("items.size") { ids.push(page.int_at("items.{index}.id")) }
+    next = json.parse(page.body).at("next").opt_text() else return ids
+    after = "&after={next}"
+  }
+}

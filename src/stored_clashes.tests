@@ -3,8 +3,8 @@ import json
 import tasks
 import server/scenarios { TestClient, becomes_true, checkpoint }
 import ./scenes {
-  add_planner, amend, between, cancel, during, execute, is_clash, log_in, mailed, night_of,
-  sign_off, skip_to, with_earlier_bookings,
+  add_planner, amend, between, cancel, during, execute, is_clash, listed_ids, log_in, mailed,
+  night_of, sign_off, skip_to, with_earlier_bookings,
 }
 
 with scenarios
@@ -21,6 +21,8 @@ fn with_double_booking(scene: fn()) {
 test "a stored clash is shown, and may be kept, but not added to or made again" {
   with_double_booking(() => {
     expect [1, 2, 3].map(id => clashes_of(log_in("admin"), id)) == ["[2]", "[1]", "[]"]
+    expect listed_ids(log_in("admin"), "is_clashing=true") == [1, 2]
+    expect listed_ids(log_in("admin"), "is_clashing=false") == [3]
 
     since = checkpoint()
     skip_to("2027-03-20T00:00:00Z")
@@ -37,6 +39,7 @@ test "a stored clash is shown, and may be kept, but not added to or made again" 
 
     expect amend(ann, 1, revision: 2, night_of("2027-06-18")).status() == 200
     expect [1, 2, 3].all(id => clashes_of(ann, id) == "[]")
+    expect listed_ids(ann, "is_clashing=true").is_empty()
     expect is_clash(amend(ann, 1, revision: 3, june), [2])
   })
 }
@@ -47,6 +50,7 @@ test "a possession that clashes can be canceled, which ends the clash" {
     canceled = cancel(planner, 2, revision: 1)
     expect canceled.status() == 200 and canceled.json_at("clashes_with") == "[]"
     expect clashes_of(planner, 1) == "[]"
+    expect listed_ids(planner, "is_clashing=false") == [1, 2, 3]
   })
 }
 
