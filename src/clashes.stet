@@ -4,72 +4,54 @@ import json { Json }
 import sql { Row }
 import server/db { Tx }
 import server/http
-import ./access { Possessions }
+import server/row
+import ./access
 import ./lifecycle { Change }
 import ./plans { Plan }
 import ./scheduler { Stored }
 
 const most_shown = 100
 
-// The track and time that a possession has, or that a change wants for it. A booking has no id yet.
-data Closure is Row { id: Int?, plan: Plan }
+data Other is Row { id: Int }
 
-data Clash is Row { id: Int?, other_id: Int }
-
-// Each live possession that one of these closures clashes with. The conditions are tested
-// inside the index possession_by_line, which has a line's possessions in id order.
-fn clashes_of(closures: sql.Rows<Closure>) -> sql.Rows<Clash> {
+// The live possessions that share some track and some time with a plan. They're found and sorted by
+// the B-tree possession_by_line, since through a GiST index Postgres can miss a race for the track.
+fn overlapping(plan: Plan) -> sql.Rows<Other> {
   """
-    select it.id, other.id as other_id from {closures} it, {access.possessions()} other
-    where other.id is distinct from it.id and not other.is_canceled
-      and line_key(other.line) = line_key(it.line)
-      and in_chains(other.from_mileage) <= in_chains(it.to_mileage)
-      and in_chains(other.to_mileage) >= in_chains(it.from_mileage)
-      and other.starts_at < it.ends_at and other.ends_at > it.starts_at
+    select id + 0 as id from {access.possessions()}
+    where not is_canceled and line_key(line) = line_key({plan.line})
+      and in_chains(from_mileage) <= in_chains({plan.to_mileage})
+      and in_chains(to_mileage) >= in_chains({plan.from_mileage})
+      and starts_at < {plan.ends_at} and ends_at > {plan.starts_at}
     """
 }
 
-fn present_clashes() -> sql.Rows<Clash> {
-  clashes_of("""
-    select id, line, from_mileage, to_mileage, starts_at, ends_at from {access.possessions()}
-    where not is_canceled
-    """)
+fn lowest_ids(edit tx: Tx, others: sql.Rows<Other>) -> List<Int> {
+  tx.all<Int>("select other.id from {others} other order by other.id limit {most_shown}")
 }
 
-pub data Listed is Row { stored: Stored, clashes_with: List<Int> }
+// Postgres keeps `is_clashing` up to date.
+pub data Listed is Row { stored: Stored, is_clashing: Bool }
 
-// These possessions, each with those that it clashes with now.
-pub fn listed(possessions: sql.Rows<Possessions>) -> sql.Rows<Listed> {
-  """
-    select possession.*, array(
-      select clash.other_id from {present_clashes()} clash where clash.id = possession.id
-      order by clash.other_id limit {most_shown}) as clashes_with
-    from {possessions}
-    """
-}
+// The possessions that this one clashes with now.
+pub fn of(edit tx: Tx, listed: Listed) -> List<Int> {
+  if not listed.is_clashing { return [] }
 
-pub fn is_clashing() -> sql.Where<Possessions> {
-  "exists (select 1 from {present_clashes()} clash where clash.id = possession.id)"
+  lowest_ids(edit tx, overlapping(listed.stored.possession.plan).where("id <> {listed.stored.id}"))
 }
 
 // The possessions that a change would clash with, apart from any that its possession already does.
-// It has to read a B-tree, since through a GiST index Postgres can miss a race between bookings.
 pub fn in_the_way(edit tx: Tx, possession_id: Int?, change: Change) -> List<Int> {
   if change.is_canceled { return [] }
 
-  plan = change.plan
-  wanted = clashes_of("""
-    select {possession_id}::int8 as id, {plan.line}::text as line,
-      {plan.from_mileage}::text as from_mileage, {plan.to_mileage}::text as to_mileage,
-      {plan.starts_at}::timestamptz as starts_at, {plan.ends_at}::timestamptz as ends_at
-    """)
+  var others = overlapping(change.plan)
+  if possession_id is some(id) {
+    present = row.required(tx.find<Stored>(access.possessions(), id)).possession.plan
+    others =
+      others.where("id <> {id} and id not in (select kept.id from {overlapping(present)} kept)")
+  }
 
-  tx.all<Int>("""
-    select wanted.other_id from {wanted} wanted
-    where wanted.other_id not in (
-      select kept.other_id from {present_clashes()} kept where kept.id = {possession_id})
-    order by wanted.other_id limit {most_shown}
-    """)
+  lowest_ids(edit tx, others)
 }
 
 const attachment: Str = "clash"

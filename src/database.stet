@@ -268,8 +268,7 @@ pub Migrations is db.Schema {
     ).ignorable(),
     db_rules.drop("notice_status_is_in_order").ignorable(),
 
-    // Two names are the same line if they have the same key. Under "C", `lower` only changes A to
-    // Z.
+    // Names with the same key are the same line. Under "C", `lower` only changes A to Z.
     db.step(
       "create_track_functions",
       """
@@ -280,11 +279,14 @@ pub Migrations is db.Schema {
             + rtrim(split_part(mileage, 'm ', 2), 'ch')::integer
         """,
     ).ignorable(),
+
+    // Lookups sort by `id + 0`, which only this index can give them. With a plain `id`, Postgres
+    // may walk the primary key and work out every row's key, which is 30 times slower.
     db.step(
       "index_possession_by_line",
       """
         create index concurrently if not exists possession_by_line on possession (
-          line_key(line), id, ends_at, starts_at, in_chains(from_mileage), in_chains(to_mileage), is_canceled)
+          line_key(line), (id + 0), ends_at, starts_at, in_chains(from_mileage), in_chains(to_mileage), is_canceled)
         """,
     ),
 
@@ -312,6 +314,58 @@ pub Migrations is db.Schema {
         create trigger no_new_clash after update on possession for each row
           when (new.revision <> old.revision and not new.is_canceled)
           execute function check_no_new_clash()
+        """,
+    ).ignorable(),
+
+    // A footprint is a box of time by mileage, and a line's hash gives it a band of its own. That
+    // only narrows the search. The settings and `is true` keep Postgres from searching another way.
+    db.step(
+      "create_has_clash",
+      """
+        create function footprint(it possession) returns box immutable parallel safe
+          return box(
+            point(date_part('epoch', it.starts_at - 'epoch'), in_chains(it.from_mileage)),
+            point(date_part('epoch', it.ends_at - 'epoch'), in_chains(it.to_mileage) + 0.5))
+            + point(0, hashtext(line_key(it.line)) * 1e6::float8);
+        create function has_clash(possession_id bigint) returns boolean stable
+          set enable_seqscan = off set enable_bitmapscan = off
+          return exists (
+            select 1 from possession it, possession other
+            where it.id = possession_id and not other.is_canceled
+              and footprint(other) && footprint(it) and clash(other, it) is true)
+        """,
+    ).ignorable(),
+    db.step(
+      "index_possession_by_footprint",
+      """
+        create index concurrently if not exists possession_by_footprint on possession
+          using gist (footprint(possession)) where not is_canceled
+        """,
+    ),
+
+    // Whether each possession has a clash. None can gain one now, so it's set once, and cleared by
+    // the change that ends its last. Adding the trigger first holds off writes during the fill.
+    db.step(
+      "add_is_clashing",
+      "alter table possession add column is_clashing boolean not null default false",
+    ).ignorable(),
+    db.step(
+      "fill_is_clashing",
+      """
+        create function clear_is_clashing() returns trigger language plpgsql as $$
+        begin
+          update possession set is_clashing = false where id = new.id and not has_clash(id);
+          update possession other set is_clashing = false
+          where clash(other, old) and not clash(other, new) and not has_clash(other.id);
+          return null;
+        end $$;
+        create trigger clear_is_clashing after update on possession for each row
+          when (old.is_clashing and new.revision <> old.revision)
+          execute function clear_is_clashing();
+        do $$ begin
+          update possession set is_clashing = true where has_clash(id);
+          if found then analyze possession; end if;
+        end $$
         """,
     ).ignorable(),
   ]

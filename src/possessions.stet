@@ -39,7 +39,7 @@ data View is Json {
 
 View is row_ids.Searchable { skip plan, notices_due_on }
 
-fn view(listed: Listed, today: Day) -> View {
+fn view(edit tx: Tx, listed: Listed, today: Day) -> View {
   stored = listed.stored
   plan = stored.possession.plan
   week = plan.week()
@@ -55,13 +55,14 @@ fn view(listed: Listed, today: Day) -> View {
       confirmed: calendar.date_of(Stage.confirmed.due_day(week)),
       final: calendar.date_of(Stage.final.due_day(week)),
     },
-    clashes_with: listed.clashes_with,
+    clashes_with: clashes.of(edit tx, listed),
   }
 }
 
 fn find_view(edit tx: Tx, id: Int) -> View {
-  listed = error.found(tx.find<Listed>(clashes.listed(access.possessions().read_only()), id))
-  view(listed, scheduler.today(edit tx))
+  listed = error.found(tx.find<Listed>(access.possessions(), id))
+  today = scheduler.today(edit tx)
+  view(edit tx, listed, today)
 }
 
 // The possession as it's been saved, or with 202, a change that's waiting for a sign-off.
@@ -172,17 +173,15 @@ fn Filter.rows(self) -> sql.Rows<Possessions> {
   }
 
   if @is_canceled is some(flag) { rows = rows.where("is_canceled = {flag.value}") }
-  if @is_clashing is some(flag) {
-    rows = rows.where("({clashes.is_clashing()}) = {flag.value}")
-  }
+  if @is_clashing is some(flag) { rows = rows.where("is_clashing = {flag.value}") }
 
   rows
 }
 
 fn list(_: SignedIn<Text>, edit tx: Tx, filter: Filter, paging: owned.Wanted<100>) -> Page<View> {
-  page = tx.page<Listed>(clashes.listed(filter.rows()), "id", paging.page())
+  page = tx.page<Listed>(filter.rows(), "id", paging.page())
   today = scheduler.today(edit tx)
-  Page { items: page.items.map(listed => view(listed, today)), next: page.next }
+  Page { items: page.items.map(listed => view(edit tx, listed, today)), next: page.next }
 }
 
 fn show(_: SignedIn<Text>, edit tx: Tx, id: Int) -> View { find_view(edit tx, id) }

@@ -112,3 +112,16 @@ test "when two possessions that clash both move to the same free night, only one
     expect is_clash(replies[1 - winner], [winner + 1]) and clashes_of(planner, 1) == "[]"
   })
 }
+
+test "when possessions that clash are canceled at once, the one that's left no longer clashes" {
+  set_time_limit(5m)
+  with_earlier_bookings(List.filled(3, night_of("2027-06-16")), () => {
+    planner = log_in("admin")
+    statuses = simulate(only: [], () => {
+      tasks.map_index(2, i => cancel(planner, i + 1, revision: 1).status())
+    })
+
+    expect statuses == [200, 200]
+    expect listed_ids(planner, "is_clashing=false") == [1, 2, 3]
+  })
+}
