@@ -6,7 +6,7 @@ import time
 import server/db { Schema }
 import server/scenarios {
   Reply, TestClient, anonymous, as_user, Checkpoint, becomes_true, checkpoint, last_as_reply,
-  mail_relay_address, move_clock, start,
+  mail_relay_address, move_clock, start, wait,
 }
 import server/test_db
 import ./database
@@ -45,14 +45,14 @@ pub fn with_own_relay(scene: fn()) {
 // How many migrations the last release that allowed clashes had.
 const steps_before_clashes = 32
 
-// Begins on January 7, as that release would have left things if it had taken these bookings, which
-// get the ids from 1. The server then migrates its database.
+// Begins on January 7, as that release would have left things if it had taken these bookings in
+// December. Their ids count from 1. The server then migrates its database.
 pub fn with_earlier_bookings(plans: [Text], scene: fn()) {
   settings = settings_with(mail_relay_address("smtp"))
   steps = database.Migrations.steps[..steps_before_clashes]
   listed = "[{plans.join(",")}]"
   test_db.run(main.main, steps, autostart: false, settings: settings.map(it => it[..]), () => {
-    skip_to("2027-01-07T09:00:00Z")
+    skip_to("2026-12-01T09:00:00Z")
     execute_together([
       "insert into st_member (id, name, stamp) values ('earlier', 'earlier@example.com', '')",
       """
@@ -70,8 +70,10 @@ pub fn with_earlier_bookings(plans: [Text], scene: fn()) {
         """,
     ])
 
+    skip_to("2027-01-07T09:00:00Z")
     start([])
     expect becomes_true(10s, () => anonymous().get("/healthz").end is :status(200))
+    wait(3s)  // The scheduler catches up.
     scene()
   })
 }

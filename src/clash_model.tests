@@ -1,0 +1,176 @@
+// Compares the service with a plain model of clashes, which is written from the ticket's words.
+import json
+import server/scenarios { Reply, TestClient }
+import ./scenes {
+  add_planner, amend, cancel, is_clash, listed_ids, log_in, saved_rows, sign_off,
+  with_earlier_bookings,
+}
+
+with scenarios
+
+table Name   | typed: Str  | line: Int {
+  up         | "Up Main"   | 1
+  respelled  | " UP  main" | 1
+  hyphenated | "Up-Main"   | 2
+}
+
+// There are few of each, so that plans often touch. On January 7 the first time is frozen.
+const mileages: List<Text> = ["9m 79ch", "10m 00ch", "10m 01ch"]
+
+const times: List<Text> = [
+  "2027-01-13T01:00:00Z", "2027-06-16T01:00:00Z", "2027-06-16T06:00:00Z", "2027-06-17T06:00:00Z",
+]
+
+table Miles | low: Int | high: Int {
+  first     | 0        | 0
+  lower     | 0        | 1
+  upper     | 1        | 2
+  last      | 2        | 2
+}
+
+table Hours | start: Int | end: Int {
+  frozen    | 0          | 2
+  night     | 1          | 2
+  day       | 2          | 3
+  both      | 1          | 3
+}
+
+data Track { name: Name, miles: Miles, hours: Hours }
+
+fn Track.plan(self) -> Text {
+  json.object()
+    .put("line", @name.typed)
+    .put("from_mileage", mileages[@miles.low])
+    .put("to_mileage", mileages[@miles.high])
+    .put("starts_at", times[@hours.start])
+    .put("ends_at", times[@hours.end])
+    .finish()
+}
+
+// Each mileage that it closes, in each stretch between two times.
+fn Track.cells(self) -> Set<(Int, Int, Int)> {
+  var cells = Set<(Int, Int, Int)>()
+  for mileage in @miles.low..=@miles.high {
+    for time in @hours.start..@hours.end { cells.add((@name.line, mileage, time)) }
+  }
+
+  cells
+}
+
+data Booked { track: Track?, revision: Int = 1, is_frozen: Bool }  // A canceled one has no track.
+data Wanted { id: Int?, track: Track? }
+
+// Picks one of the possessions, or of the pending changes.
+type Pick = Int where 0 <= it <= 5
+type Step = book(Track) | amend(Pick, Track) | cancel(Pick) | sign_off(Pick)
+
+type Model { possessions: Map<Int, Booked> = Map(), pending: Map<Int, Wanted> = Map() }
+
+fn Model.clashes_with(self, id: Int?, track: Track?) -> List<Int> {
+  cells = (track else return []).cells()
+  @possessions
+    .filter_map((other, booked) => {
+      if other != id and cells.has_any((try booked.track).cells()) { other } else { none }
+    })
+    .sorted()
+}
+
+fn Model.clashes_of(self, id: Int) -> List<Int> { @clashes_with(id, @possessions[id].track) }
+
+fn Model.in_the_way(self, wanted: Wanted) -> List<Int> {
+  kept = if wanted.id is some(id) { @clashes_of(id) } else { [] }
+  @clashes_with(wanted.id, wanted.track).filter(other => not kept.has(other))
+}
+
+fn Model.save(edit self, id: Int, track: Track?, is_frozen: Bool) {
+  revision = (@possessions.get(id)?.revision else 0) + 1
+  @possessions[id] = Booked { track, revision, is_frozen }
+}
+
+// Sends a request, and returns its reply, unless the model says that it's refused as a clash.
+fn Model.send(self, wanted: Wanted, request: fn() -> Reply) -> Reply? {
+  before = saved_rows()
+  reply = request()
+  if @in_the_way(wanted).is_empty() { return reply }
+
+  expect is_clash(reply, @in_the_way(wanted)) and saved_rows() == before
+  none
+}
+
+fn Model.propose(edit self, wanted: Wanted, request: fn() -> Reply) {
+  reply = @send(wanted, request) else return
+  if wanted.track?.hours == :frozen or (wanted.id is some(id) and @possessions[id].is_frozen) {
+    expect reply.status() == 202
+    @pending[reply.int_at("id")] = wanted
+  } else {
+    expect reply.status() == if wanted.id is none { 201 } else { 200 }
+    @save(reply.int_at("id"), wanted.track, is_frozen: false)
+  }
+}
+
+// Amends a possession, or with no track cancels it, unless that's refused for another reason.
+fn Model.change(edit self, ann: TestClient, pick: Pick, track: Track?) {
+  id = @possessions.keys()[pick % @possessions.size]
+  booked = @possessions[id]
+  if booked.track is none or booked.track == track or @pending.any((_, it) => it.id == id) {
+    return
+  }
+
+  revision = booked.revision
+  @propose(Wanted { id, track }, () => match track {
+    some(to) => amend(ann, id, revision, to.plan())
+    none => cancel(ann, id, revision)
+  })
+}
+
+fn Model.sign(edit self, signer: TestClient, pick: Pick) {
+  if @pending.is_empty() { return }
+
+  change = @pending.keys()[pick % @pending.size]
+  wanted = @pending[change]
+  reply = @send(wanted, () => sign_off(signer, change)) else return
+  expect reply.status() == 200
+  @save(reply.int_at("possession_id"), wanted.track, is_frozen: true)
+  _ = @pending.swap_remove(change)
+}
+
+fn Model.check(self, planner: TestClient) {
+  (ids, listed) = (@possessions.keys(), planner.get("/possessions"))
+  for index, id in ids {
+    expect listed.json_at("items.{index}.clashes_with") == json.encode(@clashes_of(id))
+  }
+
+  expect listed_ids(planner, "is_clashing=true") == ids.filter(id => not @clashes_of(id).is_empty())
+  for change, wanted in @pending {
+    expect planner.get("/changes/{change}").json_at("clashes_with")
+      == json.encode(@in_the_way(wanted))
+  }
+}
+
+test "clashes follow the ticket, whatever was stored before" (
+  stored: [Track; 3],
+  steps: [Step; 8],
+) {
+  set_time_limit(10m)
+  with_earlier_bookings(stored.map(track => track.plan()), () => {
+    (ann, admin) = (add_planner("ann"), log_in("admin"))
+    var model = Model {}
+    for index, track in stored {
+      model.save(index + 1, track, is_frozen: track.hours == :frozen)
+    }
+
+    model.check(ann)
+
+    for step in steps {
+      match step {
+        :book(track) =>
+          model.propose(Wanted { id: none, track }, () => ann.post("/possessions", track.plan()))
+        :amend(pick, track) => model.change(ann, pick, track)
+        :cancel(pick) => model.change(ann, pick, none)
+        :sign_off(pick) => model.sign(admin, pick)
+      }
+
+      model.check(ann)
+    }
+  })
+}
