@@ -58,6 +58,14 @@ pub type Submitted = saved(Stored) | pending(View)
 pub fn submit(edit tx: Tx, found: Stored?, change: Change) -> Submitted {
   proved require change.names_its_line()
 
+  // Nothing is saved, held or issued until this very change has been found to make no new clash.
+  claim before scheduler.add(_, _) { clashes.check(_, found?.id, change) returned _ }
+  claim before add_record(_, _, recorded, _) {
+    recorded == change and clashes.check(_, found?.id, change) returned _
+  }
+
+  claim before apply(_, _, record, _, _) { last add_record(_, _, _, _) returned record }
+
   possession = found?.possession else Possession(change.plan)
   if possession.objection_to(change) is some(refusal) { fail explain(refusal) }
   if found is some(stored) { check_none_pending(edit tx, stored.id) }
@@ -101,6 +109,13 @@ fn add_record(edit tx: Tx, possession_id: Int?, change: Change, status: Status) 
 }
 
 fn sign_off(signer: SignedIn<Text>, edit tx: Tx, id: Int) -> View {
+  // Nothing is saved or issued until the change has been checked again.
+  claim before scheduler.add(_, _) { clashes.check returned _ }
+  claim before decide(_, _, _, _, _) { apply returned _ }
+  claim before apply(_, _, signed, _, _) {
+    clashes.check(_, signed.possession_id, signed.change) returned _
+  }
+
   record = find_pending(edit tx, id)
   if signer.id == record.change.author_id { fail explain(:own_change) }
 

@@ -42,6 +42,9 @@ pub fn of(edit tx: Tx, listed: Listed) -> List<Int> {
 
 // The possessions that a change would clash with, apart from any that its possession already does.
 pub fn in_the_way(edit tx: Tx, possession_id: Int?, change: Change) -> List<Int> {
+  // Nothing stands in the way of freeing the track.
+  claim if change.is_canceled { succeeds and result.is_empty() }
+
   if change.is_canceled { return [] }
 
   var others = overlapping(change.plan)
@@ -60,6 +63,12 @@ data Refusal is Json { error: Text, code: Text, clashes_with: List<Int> }
 
 // Refuses a change that would make a new clash. A booking has no `possession_id`.
 pub fn check(edit tx: Tx, possession_id: Int?, change: Change) {
+  claim succeeds == (any in_the_way(_, id, asked) returned found {
+    id == possession_id and asked == change and found.is_empty()
+  })
+
+  claim if change.is_canceled { succeeds }
+
   clashes_with = in_the_way(edit tx, possession_id, change)
   if clashes_with.is_empty() { return }
 

@@ -22,7 +22,10 @@ import ./scheduler
 claim never uses notices.issue except [scheduler.save]
 claim never uses scheduler.save except [scheduler.issue_due, scheduler.apply]
 
-// And it's only mailed by the function that checks its status first.
+// A change is only made by the two functions that check it for a clash.
+claim never uses scheduler.apply except [changes.submit, changes.sign_off]
+
+// A notice is only mailed by the function that checks its status first.
 claim never uses Mailer.send except [delivery.try_to_send]
 
 fn add_routes(edit router: http.Router<Text>, outgoing: Mailer) {
