@@ -125,3 +125,16 @@ test "when possessions that clash are canceled at once, the one that's left no l
     expect listed_ids(planner, "is_clashing=false") == [1, 2, 3]
   })
 }
+
+test "a possession is listed as clashing until its last clash has ended" {
+  june = night_of("2027-06-16")
+  plans = [june, during(june, "01:00", "02:00"), during(june, "05:00", "06:00")]
+  with_earlier_bookings(plans, () => {
+    planner = log_in("admin")
+    expect cancel(planner, 2, revision: 1).status() == 200
+    expect listed_ids(planner, "is_clashing=true") == [1, 3] and clashes_of(planner, 1) == "[3]"
+
+    expect amend(planner, 3, revision: 1, during(june, "06:00", "07:00")).status() == 200
+    expect listed_ids(planner, "is_clashing=true").is_empty()
+  })
+}
