@@ -1,7 +1,7 @@
 # Notes
 
 ## Open questions
-None.
+- **Should a rename propose a change for each frozen possession?** It doesn't: rule 4 outranks the ticket's "every possession", so a frozen one is left as it is and listed in `not_renamed`, and a planner amends it. A proposal would save that typing, but would hold up the possession's other changes until it's decided.
 
 ## What must always hold
 1. A date's railway week starts on the Saturday on or before it.
@@ -16,8 +16,10 @@ None.
 10. A notice is never mailed after it's been dismissed, and a possession's latest notice is never dismissed while it's waiting to go.
 11. There's always an enabled admin.
 12. A booking or amendment whose time ran out while it waited is never saved.
-13. No booking, amendment or sign-off makes two possessions clash that didn't just before, even when requests race on different servers.
+13. No booking, amendment, sign-off or rename makes two possessions clash that didn't just before, even when requests race on different servers.
 14. A change is only refused as a clash when it would make one, and the refusal saves and issues nothing.
+15. A rename changes no mileage or time, and nothing in the plan of a possession on another line.
+16. A rename's `renamed` has exactly the possessions whose name it changed.
 
 ## Other rules
 - The lead times are 12 weeks for the provisional notice, 6 for the confirmed one and 2 for the final one.
@@ -38,6 +40,10 @@ None.
 - Two possessions clash if neither is canceled, they're on the same line, and both their mileages and their times overlap, even in the past. Mileages include both ends, and times don't include `ends_at`.
 - A pending change holds no track, and its possession keeps its present track until the sign-off. A change that has lapsed still shows what's in its way.
 - Possessions that were stored with a clash keep their notices. An amendment may keep such a clash, and even widen it, but once it has ended it can't be made again.
+- A rename gives its `to`, as typed, to each possession on `from` that isn't canceled, hasn't ended and isn't already spelled so. Each moves on one revision, with the caller as author. Pending changes stay as they were proposed.
+- A rename skips a possession that's frozen, has a change pending, or would make a new clash. Those are its `not_renamed`, and nothing is saved or proposed for them.
+- A rename is one step, so possessions that were stored with a clash are renamed together, and keep it. If only one of the two can go to the other line, it does, and that ends the clash.
+- A rename issues no notice of its own. One that's already overdue goes first, with the old name, as it does before any change.
 - The `line` filter takes a name with no letter or digit, so that a stored one can be found. A name that's empty, all spaces, too long or has a control character is a bad value, as is any other filter of possessions that's empty.
 - A possession or pending change that's already stored with no letter or digit in its line's name is shown, gets its notices, and can be decided or canceled. An amendment has to rename it.
 - In an amendment, a name that's too long or has a control character is refused as `plan.line`, like the plan's other fields. One that only lacks a letter or a digit is refused as `line`.
