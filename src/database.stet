@@ -368,5 +368,61 @@ pub Migrations is db.Schema {
         end $$
         """,
     ).ignorable(),
+
+    // For many searches at once, since each by `possession_by_line` would walk its whole line.
+    db.step(
+      "create_clashing_with",
+      """
+        create function clashing_with(it possession) returns setof possession language sql stable rows 1
+          set enable_seqscan = off set enable_bitmapscan = off as $$
+          select * from possession other
+          where not other.is_canceled and footprint(other) && footprint(it) and clash(other, it) is true
+        $$
+        """,
+    ).ignorable(),
+
+    // `no_new_clash` now compares each pair with how both were before the statement, so two that
+    // move together keep their clash. One row is checked as it always was. For several, the lines
+    // are first read by the B-tree, since through a GiST index Postgres can miss a race for the
+    // track, and `execute` has the joins planned for this many rows.
+    db.step(
+      "no_new_clash_in_a_statement",
+      """
+        create or replace function check_no_new_clash() returns trigger language plpgsql as $$
+        declare
+          was possession;
+          it possession;
+          has_new_clash boolean;
+        begin
+          if (select count(*) from after) <= 1 then
+            select * into was from before;
+            select * into it from after;
+            if it.revision <> was.revision and not it.is_canceled then
+              has_new_clash := exists (
+                select 1 from possession other
+                where clash(other, it) and (was.revision = 0 or not clash(other, was)));
+            end if;
+          elsif exists (select id, revision from after except select id, revision from before) then
+            perform count(*) from possession
+            where line_key(line) = any(array(select distinct line_key(line) from after));
+            execute '
+              select count(*) > 0 from before was join after it using (id)
+                cross join clashing_with(it) other
+                left join before other_was on other_was.id = other.id
+              where it.revision <> was.revision and (was.revision = 0
+                or not case when other_was.id is null then clash(other, was) else clash(other_was, was) end)'
+              into has_new_clash;
+          end if;
+          if has_new_clash then
+            raise exclusion_violation using constraint = 'no_new_clash';
+          end if;
+          return null;
+        end $$;
+        drop trigger no_new_clash on possession;
+        create trigger no_new_clash after update on possession
+          referencing old table as before new table as after
+          for each statement execute function check_no_new_clash()
+        """,
+    ).ignorable(),
   ]
 }

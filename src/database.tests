@@ -3,8 +3,8 @@ import server/scenarios { anonymous }
 import server/test_db
 import ./delivery { Status }
 import ./scenes {
-  add_planner, amend, book, cancel, log_in, plan_on, sign_off, skip_to, stall_scheduler,
-  with_server,
+  add_planner, amend, book, cancel, column, log_in, plan_on, sign_off, skip_to, stall_scheduler,
+  with_earlier_bookings, with_server,
 }
 
 with scenarios
@@ -214,6 +214,50 @@ test "the database refuses a booking or a move that makes a clash" {
 
     expect refusal == if clashes { "no_new_clash" } else { "it was saved" }
   })
+}
+
+const record_all_as_saved: Sql = """
+  insert into change (
+    possession_id, status, revision, line, from_mileage, to_mileage, starts_at, ends_at, is_canceled, author_id)
+  select id, 'saved', revision, line, from_mileage, to_mileage, starts_at, ends_at, is_canceled, 'earlier'
+  from possession on conflict do nothing
+  """
+
+test "the database lets possessions that move together keep a clash, but not gain one" {
+  june = plan_on("2027-06-16")
+  with_earlier_bookings([june, june, plan_on("2027-06-16", "Down Main")], () => {
+    expect refusal_of_move([1, 2], "Down Main") == "no_new_clash"
+    expect refusal_of_move([2, 3], "Up Goods") == "no_new_clash"
+    expect refusal_of_move([1, 3], "UP MAIN") == "no_new_clash"
+    expect refusal_of_move([1, 2], "Up Goods") == "it was saved"
+    expect column("select id from possession where is_clashing order by id") == ["1", "2"]
+
+    // Once they've parted, they can't meet again.
+    expect refusal_of_move([1], "Up Main") == "it was saved"
+    expect refusal_of_move([1, 2], "Up Relief") == "no_new_clash"
+  })
+}
+
+test "the database refuses two bookings that are made in one statement, and clash" {
+  with_earlier_bookings([], () => {
+    refusal = refusal_of([
+      """
+        insert into possession (revision, is_canceled, line, from_mileage, to_mileage, starts_at, ends_at)
+        select 0, false, 'Up Main', '1m 00ch', '2m 00ch', '2027-06-16', '2027-06-17' from generate_series(1, 2)
+        """,
+      "update possession set revision = 1",
+      record_all_as_saved,
+    ])
+
+    expect refusal == "no_new_clash"
+  })
+}
+
+fn refusal_of_move(ids: [Int], line: Str) -> Text {
+  refusal_of([
+    "update possession set revision = revision + 1, line = {line} where id = any({ids})",
+    record_all_as_saved,
+  ])
 }
 
 // ## What can't be edited
