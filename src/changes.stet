@@ -14,6 +14,7 @@ import ./access { Changes }
 import ./calendar { Day }
 import ./clashes
 import ./lifecycle { Change, Possession, Refusal }
+import ./plans { LineName }
 import ./scheduler { Stored }
 
 pub fn add_routes(edit router: http.Router<Text>) {
@@ -106,6 +107,47 @@ fn add_record(edit tx: Tx, possession_id: Int?, change: Change, status: Status) 
       {plan.line}, {plan.from_mileage}, {plan.to_mileage}, {plan.starts_at}, {plan.ends_at})
     returning *
     """))
+}
+
+pub data Renamed is Json { renamed: List<Int>, not_renamed: List<Int> }
+
+data NewRecord is Row { possession_id: Int, status: Status, change: Change }
+
+// Gives a line's name to each of these possessions that one planner could amend to have it. It
+// takes a few statements however many there are, since a transaction that lasts for seconds can
+// lose to other planners' changes every time that it's tried.
+pub fn rename(edit tx: Tx, found: [Stored], line: LineName, author_id: Str) -> Renamed {
+  proved require plans.has_letter_or_digit(line)
+
+  ids = found.map(stored => stored.id)
+  pending = Set.of(with_change_pending(edit tx, ids))
+  clashing = Set.of(clashes.if_renamed(edit tx, ids, line))
+  today = scheduler.today(edit tx)
+
+  var free = List<Stored>(), records = List<NewRecord>(), not_renamed = List<Int>()
+  for stored in found {
+    change = stored.possession.renaming(line, author_id)
+    if stored.possession.objection_to(change) is not none
+        or stored.possession.needs_sign_off(change, today)
+        or pending.has(stored.id)
+        or clashing.has(stored.id) {
+      not_renamed.push(stored.id)
+    } else {
+      free.push(stored)
+      records.push(NewRecord { possession_id: stored.id, status: :saved, change })
+    }
+  }
+
+  _ = tx.insert_all(access.changes(), records)
+  scheduler.rename(edit tx, free, line, today)
+  Renamed { renamed: free.map(stored => stored.id), not_renamed }
+}
+
+fn with_change_pending(edit tx: Tx, possession_ids: [Int]) -> List<Int> {
+  tx.all<Int>("""
+    select possession_id from {access.changes()}
+    where possession_id = any({possession_ids}) and status = 'pending'
+    """)
 }
 
 fn sign_off(signer: SignedIn<Text>, edit tx: Tx, id: Int) -> View {

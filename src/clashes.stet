@@ -57,6 +57,18 @@ pub fn in_the_way(edit tx: Tx, possession_id: Int?, change: Change) -> List<Int>
   lowest_ids(edit tx, others)
 }
 
+// Those of these possessions that would make a new clash if they took this name. They're all on one
+// line, so none of them gains a clash with another. This search is by the GiST index, and it's the
+// trigger no_new_clash that has Postgres notice a race.
+pub fn if_renamed(edit tx: Tx, ids: [Int], line: Str) -> List<Int> {
+  tx.all<Int>("""
+    select it.id from {access.possessions()} it
+    where it.id = any({ids}) and line_key(it.line) <> line_key({line})
+      and exists (select clashing_with(
+        jsonb_populate_record(null::possession, to_jsonb(it.*) || jsonb_build_object('line', {line}::text))))
+    """)
+}
+
 const attachment: Str = "clash"
 
 data Refusal is Json { error: Text, code: Text, clashes_with: List<Int> }

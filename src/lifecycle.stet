@@ -3,7 +3,7 @@
 import json { Json }
 import sql { Row }
 import ./calendar { Day, Stage }
-import ./plans { Plan }
+import ./plans { LineName, Plan }
 
 pub type Possession {
   pub readonly revision: Size,  // How many changes it has had, counting its booking.
@@ -118,6 +118,11 @@ pub Change is Row
 // A cancellation keeps whatever name the possession has.
 pub spec fn Change.names_its_line(self) -> Bool {
   @is_canceled or plans.has_letter_or_digit(@plan.line)
+}
+
+// The amendment that gives its line another name.
+pub fn Possession.renaming(self, line: LineName, author_id: Str) -> Change {
+  Change { revision: @revision + 1, plan: Plan { ..@plan, line }, is_canceled: false, author_id }
 }
 
 // Whether its time ran out while it waited for a sign-off. One that was proposed afterwards is a

@@ -222,6 +222,7 @@ test "a stranger can't see or change anything" {
       "POST /possessions",
       "PUT /possessions/1",
       "POST /possessions/1/cancel",
+      "POST /lines/rename",
       "GET /changes",
       "GET /changes/1",
       "POST /changes/1/sign-off",

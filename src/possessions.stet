@@ -20,6 +20,7 @@ pub fn add_routes(edit router: http.Router<Text>) {
   router.change("POST /possessions", book)
   router.change("PUT /possessions/:id", amend)
   router.change("POST /possessions/:id/cancel", cancel)
+  router.change("POST /lines/rename", rename)
   router.query("GET /possessions", list)
   router.query("GET /possessions/:id", show)
 }
@@ -90,15 +91,14 @@ fn submit(edit tx: Tx, found: Stored?, change: Change) -> Answer {
   }
 }
 
-// The field is `line` in an amendment too, though it's inside `plan` there.
-fn check_line(plan: Plan) {
-  if not plans.has_letter_or_digit(plan.line) {
-    fail error.with_field(error.bad_request("needs one of A to Z, a to z or 0 to 9"), "line")
+fn check_line(name: Str, field: Literal) {
+  if not plans.has_letter_or_digit(name) {
+    fail error.with_field(error.bad_request("needs one of A to Z, a to z or 0 to 9"), field)
   }
 }
 
 fn book(planner: SignedIn<Text>, edit tx: Tx, plan: Plan) -> Answer {
-  check_line(plan)
+  check_line(plan.line, "line")
   change = Change { revision: 1, plan, is_canceled: false, author_id: planner.id }
   submit(edit tx, none, change)
 }
@@ -109,7 +109,7 @@ type Seen = Int where 1 <= it <= 1_000_000_000
 data Amendment is Json { revision: Seen, plan: Plan }
 
 fn amend(planner: SignedIn<Text>, edit tx: Tx, id: Int, wanted: Amendment) -> Answer {
-  check_line(wanted.plan)
+  check_line(wanted.plan.line, "line")  // It isn't called `plan.line`, though it's inside `plan`.
   stored = error.found(tx.find_for_update<Stored>(access.possessions(), id))
   change = Change {
     revision: wanted.revision + 1,
@@ -185,3 +185,17 @@ fn list(_: SignedIn<Text>, edit tx: Tx, filter: Filter, paging: owned.Wanted<100
 }
 
 fn show(_: SignedIn<Text>, edit tx: Tx, id: Int) -> View { find_view(edit tx, id) }
+
+data Renaming is Json { from: SoughtLine, to: LineName }
+
+fn rename(planner: SignedIn<Text>, edit tx: Tx, wanted: Renaming) -> changes.Renamed {
+  check_line(wanted.to, "to")
+  found = tx.all<Stored>("""
+    select * from {access.possessions()}
+    where line_key(line) = line_key({wanted.from}) and line <> {wanted.to}
+      and not is_canceled and ends_at > now()
+    order by id + 0 for update
+    """)
+
+  changes.rename(edit tx, found, wanted.to, planner.id)
+}

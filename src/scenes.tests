@@ -153,6 +153,15 @@ pub fn sign_off(planner: TestClient, change_id: Int) -> Reply {
   planner.post("/changes/{change_id}/sign-off", "")
 }
 
+pub fn rename(planner: TestClient, from: Str = "Up Mn", to: Str = "Up Main") -> Reply {
+  planner.post("/lines/rename", json.object().put("from", from).put("to", to).finish())
+}
+
+pub fn is_renamed(reply: Reply, renamed: [Int], not_renamed: [Int]) -> Bool {
+  reply.status() == 200
+    and reply.body == json.object().put("renamed", renamed).put("not_renamed", not_renamed).finish()
+}
+
 pub fn skip_to(moment: Str) {
   move_clock((time.parse(moment) else panic("not a time")) - Moment.from_ms(checkpoint().at))
 }

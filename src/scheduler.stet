@@ -83,6 +83,17 @@ pub fn apply(
   save(edit tx, stored, possession, issues, change_id)
 }
 
+// Saves what `apply` would for the renaming of each. It's one statement, so two that clash are
+// never on different lines.
+pub fn rename(edit tx: Tx, found: [Stored], line: Str, day: Day) {
+  for stored in found { _ = issue_due(edit tx, stored, day) }
+
+  ids = found.map(stored => stored.id)
+  tx.execute(
+    "update {access.possessions()} set line = {line}, revision = revision + 1 where id = any({ids})"
+  )
+}
+
 fn save(
   edit tx: Tx,
   before: Stored,
