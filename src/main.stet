@@ -54,6 +54,10 @@ pub fn main() {
   // Transactions behave as if they ran one at a time, across all copies of the server. So what a
   // handler has checked is still true when it commits.
   var opened = db.open_from_settings(db.all_serializable())
+
+  // A transaction that keeps conflicting is run alone, but only if it takes less than this.
+  // Renaming 2,000 possessions takes a second, or several if they were double booked.
+  opened.max_write_pause = 10s
   opened.migrate<database.Migrations>()
   with Db = opened { accounts.add_first_admin() }
 

@@ -1,32 +1,40 @@
 #!/usr/bin/env python3
-"""Times bookings and filtered pages with 20,000 possessions stored, all on one line."""
+"""Times bookings and filtered pages with 20,000 possessions stored, all on one line.
+
+It then renames a line of 2,000 more into that one, while planners keep booking it.
+"""
+import itertools
 import json
 import os
 import shutil
 import statistics
 import subprocess
 import sys
+import threading
 import time
 import urllib.error
 import urllib.request
+from concurrent.futures import ThreadPoolExecutor
+from datetime import date, timedelta
 
 INSTANT = 0.25  # Seconds. Each takes about a tenth of that, or less.
 PASSWORD = "a password for this script"
 
-# One a night from 2040, apart from the last 200, which an earlier release let share a night.
+# One a night, apart from the last 200, which an earlier release let share a night.
 STORE = """
     alter table possession disable trigger user;
     alter table change disable trigger user;
     insert into possession (
       revision, is_canceled, next_stage, is_clashing, line, from_mileage, to_mileage, starts_at, ends_at)
-    select 1, false, 'provisional', n > 19800, 'Up Main', '12m 40ch', '14m 05ch', night, night + interval '5 hours'
-    from generate_series(1, 20000) n,
-      lateral (select timestamptz '2039-12-31 01:00Z' + least(n, 19801) * interval '24 hours' as night) at
+    select 1, false, 'provisional', n > {count} - 200, '{line}', '12m 40ch', '14m 05ch',
+      night, night + interval '5 hours'
+    from generate_series(1, {count}) n,
+      lateral (select timestamptz '{eve} 01:00Z' + least(n, {count} - 199) * interval '24 hours' as night) at
     order by n;
     insert into change (
       possession_id, status, author_id, revision, is_canceled, line, from_mileage, to_mileage, starts_at, ends_at)
     select id, 'saved', (select min(id) from st_member), 1, false, line, from_mileage, to_mileage, starts_at, ends_at
-    from possession;
+    from possession where line = '{line}';
     alter table possession enable trigger user;
     alter table change enable trigger user
 """
@@ -94,6 +102,35 @@ def check(token, year):
     assert first["clashes_with"] == list(range(19802, 19902)), first
 
 
+def check_rename(token):
+    # The first ten are on the last nights that Up Main has.
+    run_sql(STORE.format(line="Up Mn", count=2000, eve=date(2039, 12, 31) + timedelta(days=19791)))
+    first = call("/possessions?line=up%20mn&limit=1", None, token)[1]["items"][0]["id"]
+    ids = list(range(first, first + 2000))
+    nights, is_done = itertools.count(), threading.Event()
+
+    def keep_booking():
+        while not is_done.is_set():
+            day = date(2200, 1, 1) + timedelta(days=next(nights))
+            times = {"starts_at": f"{day}T01:00:00Z", "ends_at": f"{day}T06:00:00Z"}
+            plan = {"line": "Up Main", "from_mileage": "13m 00ch", "to_mileage": "13m 00ch"} | times
+            reply = call("/possessions", plan, token)
+            assert reply[0] == 201, reply
+
+    with ThreadPoolExecutor(2) as pool:
+        planners = [pool.submit(keep_booking) for _ in range(2)]
+        try:
+            reply = call("/lines/rename", {"from": "Up Mn", "to": "Up Main"}, token)
+        finally:
+            is_done.set()
+        for planner in planners:
+            planner.result()
+
+    assert reply == (200, {"renamed": ids[10:], "not_renamed": ids[:10]}), reply
+    assert [it["id"] for it in call("/possessions?line=up%20mn", None, token)[1]["items"]] == ids[:10]
+    assert call(f"/possessions/{ids[-1]}", None, token)[1]["clashes_with"] == ids[-200:-100]
+
+
 if not shutil.which("psql"):
     with open(os.environ["SKIP_FILE"], "w") as reason:
         reason.write("It needs psql, to store the possessions.")
@@ -108,10 +145,11 @@ server = subprocess.Popen([os.environ["PROGRAM"]], env=os.environ | {
 })
 try:
     admin = log_in()
-    run_sql(STORE)
+    run_sql(STORE.format(line="Up Main", count=20000, eve="2039-12-31"))
     check(admin, 2070)
     run_sql("analyze possession")  # Postgres may search another way once it has statistics.
     check(admin, 2071)
+    check_rename(admin)
 finally:
     server.terminate()
     server.wait()
