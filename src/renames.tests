@@ -1,9 +1,11 @@
 // Renaming a line. The first seven tests are the ticket's cases.
+import tasks
 import time { Date }
 import server/scenarios { Reply, TestClient, anonymous, becomes_true, checkpoint, wait }
 import ./scenes {
-  amend, ann_and_bo, booked, cancel, id_of, is_renamed, listed_ids, log_in, mailed, night_of,
-  rename, saved_rows, sign_off, skip_to, with_server,
+  amend, ann_and_bo, between, booked, cancel, during, id_of, is_clash, is_renamed, listed_ids,
+  log_in, mailed, night_of, notices_of, rename, saved_rows, sign_off, skip_to, stall_scheduler,
+  with_earlier_bookings, with_server,
 }
 
 with scenarios
@@ -138,5 +140,181 @@ test "a rename with a bad name, or without a login, changes nothing" {
     expect blames(bo.post("/lines/rename", `{"from":null,"to":"Up Main"}`), "from")
     expect rename(anonymous()).status() == 401
     expect saved_rows() == before and line_and_revision(ann, a) == "Up Mn 1"
+  })
+}
+
+// ## The freeze, and notices
+
+test "a frozen possession isn't renamed, from the moment of its freeze until it has ended" {
+  is_scheduler_late = each(false, true)
+  with_server(() => {
+    _ = ann_and_bo()
+    (a, b) = (book(log_in("ann"), "2027-03-10"), book(log_in("ann"), "2027-03-13"))
+    skip_to("2027-02-19T23:59:00Z")
+    expect is_renamed(rename(log_in("bo"), to: "Up mn"), [a, b], [])
+
+    if is_scheduler_late { stall_scheduler() }
+    skip_to("2027-02-20T00:00:00Z")
+    wait(3s)
+    (bo, notices) = (log_in("bo"), notices_of(a))
+    expect is_renamed(rename(bo), [b], [a])
+    expect line_and_revision(bo, a) == "Up mn 2" and notices_of(a) == notices
+    expect bo.get("/changes?status=pending").int_at("items.size") == 0
+    expect is_renamed(rename(bo, to: "Up mn"), [], [])
+
+    skip_to("2027-03-10T05:59:00Z")
+    expect is_renamed(rename(log_in("bo")), [], [a])
+    skip_to("2027-03-10T06:00:00Z")
+    expect is_renamed(rename(log_in("bo")), [], [])
+  })
+}
+
+test "a possession that was put off after its freeze isn't renamed" {
+  with_server(() => {
+    (ann, bo) = ann_and_bo()
+    held = ann.post("/possessions", night_of("2027-01-13", "Up Mn"))
+    a = sign_off(bo, held.int_at("id")).int_at("possession_id")
+    put_off = amend(ann, a, revision: 1, night_of("2027-06-16", "Up Mn"))
+    expect sign_off(bo, put_off.int_at("id")).status() == 200
+
+    before = saved_rows()
+    expect is_renamed(rename(bo), [], [a]) and saved_rows() == before
+  })
+}
+
+test "a notice that's overdue goes before a rename, and the next has the new name" {
+  with_server(() => {
+    (ann, _) = ann_and_bo()
+    (since, a) = (checkpoint(), book(ann, "2027-06-16"))
+    stall_scheduler()
+    skip_to("2027-03-20T00:00:00Z")
+    expect is_renamed(rename(log_in("bo")), [a], [])
+
+    skip_to("2027-05-01T00:00:00Z")
+    expect becomes_true(
+      5s,
+      () => mailed(since) == [
+        "Possession {a}: provisional notice, version 1 (Up Mn)",
+        "Possession {a}: confirmed notice, version 1 (Up Main)",
+      ],
+    )
+  })
+}
+
+test "a pending booking, or a pending move onto the line, keeps its name and holds nothing up" {
+  with_server(() => {
+    (ann, bo) = ann_and_bo()
+    (a, b) = (book(ann, "2027-06-16"), book(ann, "2027-06-16", "Down Main"))
+    expect ann.post("/possessions", night_of("2027-01-13", "Up Mn")).status() == 202
+    expect amend(ann, b, revision: 1, night_of("2027-01-14", "Up Mn")).status() == 202
+
+    before = ann.get("/changes?status=pending").body
+    expect is_renamed(rename(bo), [a], [])
+    expect ann.get("/changes?status=pending").body == before
+  })
+}
+
+// ## Clashes
+
+test "a possession that would clash on its new line isn't renamed until the way is clear" {
+  with_server(() => {
+    (ann, bo) = ann_and_bo()
+    (a, b) = (book(ann, "2027-06-16"), book(ann, "2027-06-17"))
+    in_the_way = booked(ann, between(night_of("2027-06-16", "UP MAIN"), "14m 05ch", "15m 00ch"))
+    _ = booked(ann, between(night_of("2027-06-17"), "14m 06ch", "15m 00ch"))
+    _ = booked(ann, during(night_of("2027-06-17"), "06:00", "07:00"))
+    expect is_renamed(rename(bo), [b], [a])
+    expect line_and_revision(ann, a) == "Up Mn 1"
+    expect ann.get("/changes?possession_id={a}").int_at("items.size") == 1
+
+    expect cancel(ann, in_the_way, revision: 1).status() == 200
+    expect is_renamed(rename(bo), [a], [])
+  })
+}
+
+test "possessions that were stored with a clash are renamed together, and still show it" {
+  to = each("Up Main", "UP MN")
+  with_earlier_bookings(List.filled(2, night_of("2027-06-16", "Up Mn")), () => {
+    planner = log_in("admin")
+    expect is_renamed(rename(planner, to: to), [1, 2], [])
+    expect listed_ids(planner, "is_clashing=true") == [1, 2]
+    expect planner.get("/possessions/1").json_at("clashes_with") == "[2]"
+  })
+}
+
+test "a stored clash ends if only one of its possessions can be renamed" {
+  june = night_of("2027-06-16", "Up Mn")
+  plans = [june, during(june, "05:00", "06:00"), during(night_of("2027-06-16"), "01:00", "02:00")]
+  with_earlier_bookings(plans, () => {
+    planner = log_in("admin")
+    expect is_renamed(rename(planner), [2], [1])
+    expect listed_ids(planner, "is_clashing=true").is_empty()
+  })
+}
+
+// ## Names, repeats and races
+
+test "a stored name with no letter or digit can be renamed, to the longest that's allowed" {
+  with_earlier_bookings([night_of("2027-06-16", "-")], () => {
+    (planner, longest) = (log_in("admin"), " '\"\\%" + "ŷ".repeat(193) + "7 ")
+    expect is_renamed(rename(planner, "%", longest), [], [])
+    expect is_renamed(rename(planner, " - ", longest), [1], [])
+    expect line_and_revision(planner, 1) == "{longest} 2"
+  })
+}
+
+test "a rename that's repeated with its idempotency key gets its first reply" {
+  with_server(() => {
+    (ann, bo) = ann_and_bo()
+    (a, retrying) = (book(ann, "2027-06-16"), bo.with_header("idempotency-key", "tidy-up-1"))
+    expect is_renamed(rename(retrying), [a], [])
+
+    b = book(ann, "2027-06-17")
+    expect is_renamed(rename(retrying), [a], [])
+    expect [a, b].map(id => line_and_revision(ann, id)) == ["Up Main 2", "Up Mn 1"]
+  })
+}
+
+type Rival = booking | amendment | proposal | same_rename | other_rename
+
+fn Rival.send(self, planner: TestClient) -> Reply {
+  match self {
+    :booking => planner.post("/possessions", night_of("2027-06-16"))
+    :amendment => amend(planner, 1, revision: 1, night_of("2027-06-18", "Down Main"))
+    :proposal => amend(planner, 1, revision: 1, night_of("2027-01-13", "Up Mn"))
+    :same_rename => rename(planner)
+    :other_rename => rename(planner, from: "Up M")
+  }
+}
+
+test "when a rename races another change, one of them comes first" {
+  set_time_limit(5m)
+  rival = each(Rival.all)
+  with_server(() => {
+    (ann, bo) = ann_and_bo()
+    expect [book(ann, "2027-06-16"), book(ann, "2027-06-17")] == [1, 2]
+    expect [book(ann, "2027-06-16", "Up M"), book(ann, "2027-06-19", "Up M")] == [3, 4]
+    replies = simulate(only: [], () => {
+      tasks.map_index(2, i => if i == 0 { rename(bo) } else { rival.send(ann) })
+    })
+
+    (ours, theirs, first) = (replies[0], replies[1], line_and_revision(ann, 1))
+    if is_renamed(ours, [1, 2], []) {
+      expect first == "Up Main 2"
+      expect match rival {
+        :booking => is_clash(theirs, [1])
+        :amendment | :proposal => theirs.text_at("code") == "out_of_date"
+        :same_rename => is_renamed(theirs, [], [])
+        :other_rename => is_renamed(theirs, [4], [3])
+      }
+    } else {
+      expect match rival {
+        :booking => is_renamed(ours, [2], [1]) and theirs.status() == 201 and first == "Up Mn 1"
+        :amendment => is_renamed(ours, [2], []) and first == "Down Main 2"
+        :proposal => is_renamed(ours, [2], [1]) and theirs.status() == 202 and first == "Up Mn 1"
+        :same_rename => is_renamed(ours, [], []) and is_renamed(theirs, [1, 2], [])
+        :other_rename => is_renamed(ours, [2], [1]) and is_renamed(theirs, [3, 4], [])
+      }
+    }
   })
 }

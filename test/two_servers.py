@@ -21,6 +21,7 @@ BOOKINGS = 200
 LATE_BOOKINGS = 20
 FILTERED_BOOKINGS = 50
 BOOKING_RACES = 20
+RENAME_RACES = 20
 ADMIN_RACES = 5
 ADMINS = ["admin@example.com", "cy@example.com"]
 PASSWORD = "a password for this script"
@@ -173,6 +174,38 @@ def check_double_bookings():
         assert all(status == 201 for status, _ in replies), replies
 
 
+def check_renames():
+    """Two lines with the same nights are renamed to a third at once, while that's being booked."""
+    admin = log_in(ADMINS[0])
+    nights = range(250, 255)
+
+    def book(days_ahead, line, server=0):
+        return call("POST", "/possessions", plan(days_ahead, line), admin, server)
+
+    def rename(line, to, server):
+        return call("POST", "/lines/rename", {"from": line, "to": to}, admin, server)
+
+    with ThreadPoolExecutor(7) as pool:
+        for race in range(RENAME_RACES):
+            lines, to = [f"A{race}", f"B{race}"], f"C{race}"
+            ids = [[book(night, line)[1]["id"] for night in nights] for line in lines]
+            renames = [pool.submit(rename, line, to, server) for server, line in enumerate(lines)]
+            bookings = [pool.submit(book, night, to, night) for night in nights[:race % 4]]
+
+            winners = []
+            for (status, body), own in zip((it.result() for it in renames), ids):
+                assert status == 200 and sorted(body["renamed"] + body["not_renamed"]) == own, body
+                winners += body["renamed"]
+            for status, body in (it.result() for it in bookings):
+                assert status == 201 or body["code"] == "clash", body
+                winners += [body["id"]] if status == 201 else []
+
+            # Each night has gone to just one of them.
+            listed = call("GET", f"/possessions?line={to}", None, admin)[1]["items"]
+            assert [it["id"] for it in listed] == sorted(winners), (listed, winners)
+            assert len({it["plan"]["starts_at"] for it in listed}) == len(listed) == len(nights), listed
+
+
 def check_admins():
     """Each server has added an admin, and the two disable each other at once."""
     tokens = [log_in(name) for name in ADMINS]
@@ -207,6 +240,7 @@ servers = [
 try:
     check()
     check_double_bookings()
+    check_renames()
     check_admins()
 finally:
     for server in servers:
