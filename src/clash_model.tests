@@ -2,8 +2,8 @@
 import json
 import server/scenarios { Reply, TestClient }
 import ./scenes {
-  add_planner, amend, cancel, is_clash, listed_ids, log_in, saved_rows, sign_off,
-  with_earlier_bookings,
+  add_planner, amend, cancel, is_clash, is_renamed, listed_ids, log_in, rename, saved_rows,
+  sign_off, with_earlier_bookings,
 }
 
 with scenarios
@@ -62,7 +62,7 @@ data Wanted { id: Int?, track: Track? }
 
 // Picks one of the possessions, or of the pending changes.
 type Pick = Int where 0 <= it <= 5
-type Step = book(Track) | amend(Pick, Track) | cancel(Pick) | sign_off(Pick)
+type Step = book(Track) | amend(Pick, Track) | cancel(Pick) | sign_off(Pick) | rename(Name, Name)
 
 type Model { possessions: Map<Int, Booked> = Map(), pending: Map<Int, Wanted> = Map() }
 
@@ -134,10 +134,38 @@ fn Model.sign(edit self, signer: TestClient, pick: Pick) {
   _ = @pending.swap_remove(change)
 }
 
+// A possession is renamed unless that needs a sign-off, or makes a clash that wasn't there.
+fn Model.rename(edit self, planner: TestClient, from: Name, to: Name) {
+  var renamed = Map<Int, Track>(), not_renamed = List<Int>()
+  for id, booked in @possessions {
+    track = booked.track else continue
+    if track.name.line != from.line or track.name == to { continue }
+
+    wanted = Track { ..track, name: to }
+    if booked.is_frozen
+        or @pending.any((_, it) => it.id == id)
+        or not @in_the_way(Wanted { id, track: wanted }).is_empty() {
+      not_renamed.push(id)
+    } else {
+      renamed[id] = wanted
+    }
+  }
+
+  expect is_renamed(rename(planner, from.typed, to.typed), renamed.keys(), not_renamed)
+
+  before = copy self
+  for id, track in renamed { @save(id, track, is_frozen: false) }
+  expect @possessions.keys().all(id => @clashes_of(id).all(it => before.clashes_of(id).has(it)))
+}
+
 fn Model.check(self, planner: TestClient) {
   (ids, listed) = (@possessions.keys(), planner.get("/possessions"))
   for index, id in ids {
     expect listed.json_at("items.{index}.clashes_with") == json.encode(@clashes_of(id))
+    expect listed.int_at("items.{index}.revision") == @possessions[id].revision
+    if @possessions[id].track is some(track) {
+      expect listed.json_at("items.{index}.plan").replace(".000Z", "Z") == track.plan()
+    }
   }
 
   expect listed_ids(planner, "is_clashing=true") == ids.filter(id => not @clashes_of(id).is_empty())
@@ -168,6 +196,7 @@ test "clashes follow the ticket, whatever was stored before" (
         :amend(pick, track) => model.change(ann, pick, track)
         :cancel(pick) => model.change(ann, pick, none)
         :sign_off(pick) => model.sign(admin, pick)
+        :rename(from, to) => model.rename(admin, from, to)
       }
 
       model.check(ann)

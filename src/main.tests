@@ -3,14 +3,20 @@
 import time { Date }
 import server/scenarios { anonymous, becomes_true, checkpoint, wait }
 import ./scenes {
-  add_planner, amend, cancel, column, log_in, mailed, plan_on, sign_off, skip_to, with_server,
+  add_planner, amend, cancel, column, is_renamed, log_in, mailed, plan_on, rename, sign_off,
+  skip_to, with_server,
 }
 
 with scenarios
 
 type DaysAhead = Int where -7 <= it <= 120
 type DaysPassing = Int where 1 <= it <= 45
-type Step = plan(DaysAhead, is_approved: Bool) | cancel(is_approved: Bool) | pass(DaysPassing)
+
+type Step =
+  | plan(DaysAhead, is_approved: Bool)
+  | cancel(is_approved: Bool)
+  | pass(DaysPassing)
+  | rename
 
 const lead_weeks: List<(Text, Int)> = [("provisional", 12), ("confirmed", 6), ("final", 2)]
 
@@ -127,6 +133,22 @@ fn Model.change(edit self, date: Date, cancels: Bool, is_approved: Bool) {
   (@starts_on, @is_canceled, @revision) = (date, cancels, @revision + 1)
 }
 
+// Each change has named its line after the revision that it replaced.
+fn Model.rename(edit self) {
+  before = notices()
+  reply = rename(log_in("ann"), "line {@revision - 1}", "Line {@revision}")
+  if @is_canceled or not (@starts_on else panic("it's booked")).is_after(@today) {
+    expect is_renamed(reply, [], [])
+  } else if @is_frozen {
+    expect is_renamed(reply, [], [@id])
+  } else {
+    expect is_renamed(reply, [@id], [])
+    @revision += 1
+  }
+
+  expect notices() == before
+}
+
 fn Model.check(self) {
   saved = column(
     "select revision || ' ' || (starts_at at time zone 'UTC')::date || ' ' || is_canceled from possession"
@@ -159,6 +181,7 @@ fn play(first: DaysAhead, steps: [Step]) {
         :cancel(is_approved) =>
           model.change(model.starts_on else panic("it's booked"), cancels: true, is_approved)
         :pass(days) => model.pass(days)
+        :rename => model.rename()
       }
 
       model.check()
@@ -207,6 +230,20 @@ test "a possession that's changed again and again before its freeze follows the 
     :plan(100, true),  // The confirmed notice is the furthest, though not the latest.
     :plan(70, true),
     :cancel(true),
+  ])
+}
+
+test "a possession whose line is renamed at each stage of its life follows the spec" {
+  play(100, [
+    :rename,
+    :pass(30),
+    :rename,
+    :pass(30),
+    :rename,
+    :pass(30),
+    :rename,
+    :pass(30),
+    :rename,
   ])
 }
 
