@@ -119,28 +119,57 @@ data NewRecord is Row { possession_id: Int, status: Status, change: Change }
 pub fn rename(edit tx: Tx, found: [Stored], line: LineName, author_id: Str) -> Renamed {
   proved require plans.has_letter_or_digit(line)
 
-  ids = found.map(stored => stored.id)
-  pending = Set.of(with_change_pending(edit tx, ids))
-  clashing = Set.of(clashes.if_renamed(edit tx, ids, line))
-  today = scheduler.today(edit tx)
-
-  var free = List<Stored>(), records = List<NewRecord>(), not_renamed = List<Int>()
-  for stored in found {
-    change = stored.possession.renaming(line, author_id)
-    if stored.possession.objection_to(change) is not none
-        or stored.possession.needs_sign_off(change, today)
-        or pending.has(stored.id)
-        or clashing.has(stored.id) {
-      not_renamed.push(stored.id)
-    } else {
-      free.push(stored)
-      records.push(NewRecord { possession_id: stored.id, status: :saved, change })
-    }
+  // A possession is renamed just if it's live, not frozen and named otherwise, and has been found
+  // to have no change pending and to make no new clash.
+  claim before scheduler.rename(_, chosen, name, day) {
+    name == line
+      and last scheduler.today(_) returned day
+      and last with_change_pending(_, found.map(it => it.id)) returned waiting
+      and last clashes.if_renamed(_, found.map(it => it.id), line) returned blocked
+      and every it in found {
+        chosen.has(it)
+          == (not it.possession.is_canceled
+            and not it.possession.is_frozen_on(day)
+            and it.possession.plan.line != line
+            and not waiting.has(it.id)
+            and not blocked.has(it.id))
+      }
   }
 
-  _ = tx.insert_all(access.changes(), records)
+  // The reply's `renamed` has just those that were handed over, and `not_renamed` has the rest.
+  claim if succeeds {
+    scheduler.rename.calls.size == 1
+      and last scheduler.rename(_, chosen, _, _) returned _
+      and result.renamed == chosen.map(it => it.id)
+      and chosen.size + result.not_renamed.size == found.size
+      and (every it in chosen { found.has(it) })
+      and every it in found { chosen.has(it) or result.not_renamed.has(it.id) }
+  }
+
+  ids = found.map(stored => stored.id)
+  held_up = Set.of(with_change_pending(edit tx, ids) + clashes.if_renamed(edit tx, ids, line))
+  today = scheduler.today(edit tx)
+  free = found.filter(stored => can_rename(stored, line, today, held_up))
+  skipped = found.filter(stored => not can_rename(stored, line, today, held_up))
+
+  _ = tx.insert_all(
+    access.changes(),
+    free.map(stored => {
+      change = stored.possession.renaming(line, author_id)
+      NewRecord { possession_id: stored.id, status: :saved, change }
+    }),
+  )
+
   scheduler.rename(edit tx, free, line, today)
-  Renamed { renamed: free.map(stored => stored.id), not_renamed }
+  Renamed { renamed: free.map(stored => stored.id), not_renamed: skipped.map(stored => stored.id) }
+}
+
+fn can_rename(stored: Stored, line: Str, today: Day, held_up: Set<Int>) -> Bool {
+  possession = stored.possession
+  not (possession.is_canceled
+    or possession.is_frozen_on(today)
+    or possession.plan.line == line
+    or held_up.has(stored.id))
 }
 
 fn with_change_pending(edit tx: Tx, possession_ids: [Int]) -> List<Int> {

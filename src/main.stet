@@ -22,8 +22,9 @@ import ./scheduler
 claim never uses notices.issue except [scheduler.save]
 claim never uses scheduler.save except [scheduler.issue_due, scheduler.apply]
 
-// A change is only made by the two functions that check it for a clash.
+// A change is only made by the functions that check it for a clash.
 claim never uses scheduler.apply except [changes.submit, changes.sign_off]
+claim never uses scheduler.rename except [changes.rename]
 
 // A notice is only mailed by the function that checks its status first.
 claim never uses Mailer.send except [delivery.try_to_send]

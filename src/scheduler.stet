@@ -86,6 +86,16 @@ pub fn apply(
 // Saves what `apply` would for the renaming of each. It's one statement, so two that clash are
 // never on different lines.
 pub fn rename(edit tx: Tx, found: [Stored], line: Str, day: Day) {
+  // Nobody signs off a rename, so it never touches a frozen possession.
+  proved require every stored in found {
+    not stored.possession.is_canceled and not stored.possession.is_frozen_on(day)
+  }
+
+  // It overtakes no notice that's due.
+  claim before Tx.execute(_, _) {
+    every stored in found { issue_due(_, stored, day) returned _ }
+  }
+
   for stored in found { _ = issue_due(edit tx, stored, day) }
 
   ids = found.map(stored => stored.id)
