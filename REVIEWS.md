@@ -21,3 +21,23 @@ These follow README.md and NOTES.md, but could hurt a user. I saw each one. The 
 
 ### What's called proved
 In a scratch copy, I made the scheduler drop every notice that falls due, and made no change ever lapse. `stet prove` still passed, though README.md listed both matters under "Proved". It now says which parts are only tested.
+
+## 7 January 2027, a second look
+
+**No bug found.** I ran the built service on Postgres 15, with a mail relay of my own, and tried what the review above didn't:
+- **Upgrades:** two earlier releases, built from the history, each kept booking and canceling while this one migrated its database. No request failed, their clashes were found, and they could restart but make no new one. The data also came through `pg_dump` and `pg_restore`.
+- **Accounts:** codes and idempotency keys across a disabling, one planner's key used by another, other spellings of an address or of an admin's own id, and a handover with a bad password.
+- **The mail itself:** names that look like mail encodings, or have long runs of spaces, arrived as they were issued. Replies that were garbled, very long or had odd codes left the right status. Thirty notices that got 421 or 530, or a hang-up, didn't delay another possession's.
+- **Everything at once:** for a minute, ten callers booked, amended, canceled, signed off, rejected and renamed on two copies. No clash was saved, each of 589 sign-offs had one reissue, and 2,870 notices were mailed once each, in order.
+- **Sizes and dates:** renaming 20,000 took 9 seconds, and 2,000 with clashes on a line of 20,000 took 3. Weeks agreed with Python's time zone data at 294 times around the clock changes, up to 9998. I also tried bad paging, and on a simulated clock a six-month outage and a step back across the freeze.
+
+### For the owner to decide
+None of these breaks SPEC.md, README.md or NOTES.md, but each could hurt a user. I saw each one, and the worst come first.
+
+1. **One planner can stop a signed-off change from ever reaching readers.** Ann's cancellation is signed off, and the relay refuses its reissue with `550 5.4.5 Daily sending quota exceeded`. Ann dismisses that notice, which gives 204. It leaves the `refused` list, and both resending it and canceling again give 409, so readers' last word is that the line closes. Should dismissing a possession's latest notice be refused when it's known not to have gone?
+2. **Readers can have the wrong line and night for four weeks.** On 9 January a confirmed notice says `Up Main` on Friday 26 February. That day it's amended to `Down Goods` on Saturday 20 February, which is the same railway week. Nothing is mailed until the final notice on 6 February, though a move of one day into the next week is reissued at once. Should a new line or day be reissued too?
+3. **Nobody is told that a change is waiting for a sign-off.** On 10 January Ann proposes putting off a frozen possession from 27 January to June. No mail goes, and `GET /possessions/:id` shows no sign of it. The night passes with the old final notice in force, and a sign-off on 1 February still moves it. Should planners be mailed, or the possession show its pending change?
+4. **After a restore, a possession's number can be published for other work.** Readers got "Possession 3: provisional notice, version 1 (Up Main)". After a backup from before that booking was restored, the next booking was mailed as "Possession 3: provisional notice, version 1 (Down Goods)", which says that it replaces every earlier notice. Should README.md say how to restore, and to move the ids on?
+5. **Taking back a stolen admin account needs a list that isn't kept.** README.md says to disable any account that it invited. But `GET /planners` doesn't say who invited each, and the log's line for an invitation names only the caller. With the admin disabled, an account that it had invited could still cancel a possession. Should the inviter be recorded?
+6. **A slow relay gets no mail at all.** With one that takes 25 seconds to greet, or to answer a recipient, every try failed for the seven minutes that I watched, and the notice stayed `queued`. The log does say so. The service waits 20 seconds, where SMTP advises five minutes. Should it wait longer, or README.md give the limit?
+7. **A misspelled filter is ignored.** `GET /possessions?is_cancelled=false`, as it's spelled in Britain, gives 200 and lists canceled possessions too. A misspelled field in a booking gives 400. Should a filter's name be checked as well?
