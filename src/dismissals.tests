@@ -1,8 +1,11 @@
-// Dismissing a notice that's waiting to go.
+// Dismissing a notice that hasn't gone.
 import tasks
 import server/scenarios { TestClient, becomes_true, checkpoint, start, wait }
 import ./relay { FakeRelay, Objection, Relay }
-import ./scenes { book, cancel, column, execute, log_in, skip_to, with_own_relay }
+import ./scenes {
+  book, booked, cancel, column, execute, log_in, name_admin, night_of, saved_rows, sign_off,
+  skip_to, with_own_relay,
+}
 
 with scenarios, Relay = FakeRelay.new()
 
@@ -160,5 +163,55 @@ test "whichever notices are dismissed, the rest go once and in order, and the la
     expect relay.headings().filter(heading => heading.contains("Possession 1"))
       == waiting.map(place => copy headings[place])
     expect relay.headings().size == waiting.size + 1
+  })
+}
+
+// ## Refused notices
+
+test "a signed-off cancellation that the relay refused can't be dismissed, and can be resent" {
+  with_own_relay(() => {
+    skip_to("2027-01-07T09:00:00Z")
+    name_admin("bo")
+    (ann, bo) = (log_in("admin"), log_in("bo"))
+    held = ann.post("/possessions", night_of("2027-01-20", "Up Mn"))
+    a = sign_off(bo, held.int_at("id")).int_at("possession_id")
+    expect becomes_true(5s, () => statuses() == ["sent", "sent", "sent"])
+
+    Relay.object(Objection { step: :text, reply: "550 5.4.5 Daily sending quota exceeded" })
+    expect sign_off(bo, cancel(ann, a, revision: 1).int_at("id")).status() == 200
+    expect becomes_true(5s, () => statuses()[3] == "refused")
+
+    (rows, refused) = (saved_rows(), ann.get("/notices?status=refused"))
+    heading = "CANCELED Possession {a}: final notice, version 2"
+    expect refused.text_at("items.0.subject") == "{heading} (Up Mn)"
+    expect dismiss(ann, 4) == "must_resend"
+    expect saved_rows() == rows and ann.get("/notices?status=refused").body == refused.body
+
+    Relay.put_right()
+    expect ann.post("/notices/4/resend", "").status() == 204
+    wait(1h, jumps: 4)
+    expect relay.headings()[3..] == [heading]
+  })
+}
+
+test "a refused notice can be dismissed once there's a later one, and an unconfirmed one at once" {
+  with_own_relay(() => {
+    skip_to("2027-01-07T09:00:00Z")
+    ann = log_in("admin")
+    Relay.object(Objection { step: :text, reply: "550 No" })
+    a = booked(ann, night_of("2027-03-10", "Up Mn"))
+    expect becomes_true(5s, () => statuses() == ["refused"])
+
+    Relay.object(Objection { step: :text, reply: "", hangs_up: true })
+    _ = booked(ann, night_of("2027-03-11", "Up Mn"))
+    expect becomes_true(5s, () => statuses() == ["refused", "unconfirmed"])
+    expect dismiss(ann, 1) == "must_resend" and dismiss(ann, 2) == "204"
+
+    Relay.put_right()
+    skip_to("2027-01-23T00:00:00Z")
+    confirmed = "Possession {a}: confirmed notice, version 1"
+    expect becomes_true(5s, () => relay.headings().has(confirmed))
+    expect dismiss(log_in("admin"), 1) == "204"
+    expect statuses()[..2] == ["dismissed", "dismissed"]
   })
 }
