@@ -424,5 +424,15 @@ pub Migrations is db.Schema {
           for each statement execute function check_no_new_clash()
         """,
     ).ignorable(),
+
+    // A possession's latest notice can only be dismissed if it may have arrived.
+    db.step(
+      "latest_refused_notice_keeps_waiting",
+      """
+        create or replace trigger latest_notice_keeps_waiting after update on notice for each row
+          when (old.status in ('queued', 'refused') and new.status = 'dismissed')
+          execute function check_notice_is_superseded()
+        """,
+    ).ignorable(),
   ]
 }

@@ -396,16 +396,27 @@ test "the database lets a notice's status change only as a try or a planner chan
   })
 }
 
-test "the database lets a waiting notice be dismissed once its own possession has a later one" {
+test "the database lets an unsent notice be dismissed once its own possession has a later one" {
+  status = each(Status.queued, Status.refused)
   with_server(() => {
     add_idle_notice()
     add_idle_notice("Down Main")
+    expect refusal_of([set_status(status)]) == "it was saved"
     expect refusal_of([set_status(:dismissed)]) == "latest_notice_keeps_waiting"
 
     expect refusal_of([add_notice(1, "confirmed", none)]) == "it was saved"
     expect refusal_of(["update notice set status = 'dismissed' where id = 3"])
       == "latest_notice_keeps_waiting"
     expect refusal_of([set_status(:dismissed)]) == "it was saved"
+  })
+}
+
+test "the database lets a possession's latest notice be dismissed only if it may have arrived" {
+  status = each(Status.all.filter(it => it != :dismissed))
+  with_server(() => {
+    add_idle_notice()
+    expect refusal_of([set_status(status)]) == "it was saved"
+    expect (refusal_of([set_status(:dismissed)]) == "it was saved") == (status == :unconfirmed)
   })
 }
 
