@@ -13,7 +13,7 @@
 7. A notice that the relay turns down shows as refused, and never holds back a later one.
 8. A change's plan can't be edited once it's proposed, nor a notice's words once it's issued, and neither is ever deleted.
 9. A notice that's `sent` or `dismissed` stays so.
-10. A notice is never mailed after it's been dismissed, and a possession's latest notice is never dismissed while it's waiting to go.
+10. A notice is never mailed after it's been dismissed, and a possession's latest notice is never dismissed while it's waiting to go or refused.
 11. There's always an enabled admin.
 12. A booking or amendment whose time ran out while it waited is never saved.
 13. No booking, amendment, sign-off or rename makes two possessions clash that didn't just before, even when requests race on different servers.

@@ -92,6 +92,13 @@ fn resend(_: SignedIn<Text>, edit tx: Tx, id: Int) {
 fn dismiss(_: SignedIn<Text>, edit tx: Tx, id: Int) {
   // It isn't locked yet, since a try that's being saved locks its job first, and then the notice.
   notice = error.found(tx.find<Notice>(access.notices(), id))
+  if notice.status == :refused and not is_superseded(edit tx, notice) {
+    fail error.conflict(
+      "This notice never went, and no later one has replaced it.",
+      code: "must_resend",
+    )
+  }
+
   if notice.status == :queued and is_superseded(edit tx, notice) {
     delivery.unqueue(edit tx, notice.possession_id, id)
   } else if not notice.status.needs_planner() {
