@@ -214,6 +214,37 @@ test "a pending booking, or a pending move onto the line, keeps its name and hol
   })
 }
 
+// ## Pending changes
+
+// Returns the id of the change that's waiting for a sign-off.
+fn pending(reply: Reply) -> Int {
+  expect reply.status() == 202
+  reply.int_at("id")
+}
+
+fn book_late(author: TestClient, signer: TestClient, day: Str) -> Int {
+  sign_off(signer, pending(author.post("/possessions", night_of(day, "Up Mn"))))
+    .int_at("possession_id")
+}
+
+test "a rename lists a pending booking on the old name, even once it has lapsed" {
+  with_server(() => {
+    (ann, bo) = ann_and_bo()
+    a = book_late(ann, bo, "2027-01-13")
+    _ = pending(cancel(ann, a, revision: 1))
+    x = pending(ann.post("/possessions", night_of("2027-01-14", " up  MN")))
+    _ = pending(ann.post("/possessions", night_of("2027-01-15", "Down Mn")))
+    expect rename(bo).body == "\{\"renamed\":[],\"not_renamed\":[{a}],\"pending_changes\":[{x}]}"
+
+    shown = ann.get("/changes/{x}")
+    expect shown.text_at("status") == "pending" and shown.text_at("change.plan.line") == " up  MN"
+
+    skip_to("2027-01-14T06:00:00Z")
+    expect sign_off(log_in("bo"), x).text_at("code") == "lapsed"
+    expect rename(log_in("bo")).json_at("pending_changes") == "[{x}]"
+  })
+}
+
 // ## Clashes
 
 test "a possession that would clash on its new line isn't renamed until the way is clear" {
