@@ -151,7 +151,15 @@ fn Model.rename(edit self, planner: TestClient, from: Name, to: Name) {
     }
   }
 
-  expect is_renamed(rename(planner, from.typed, to.typed), renamed.keys(), not_renamed)
+  // Whatever could still bring the old name back is listed.
+  pending_changes = @pending.filter_map((change, wanted) => {
+    name = (try wanted.track).name
+    if name.line == from.line and name != to { change } else { none }
+  })
+
+  reply = rename(planner, from.typed, to.typed)
+  expect is_renamed(reply, renamed.keys(), not_renamed)
+  expect reply.json_at("pending_changes") == json.encode(pending_changes.sorted())
 
   before = copy self
   for id, track in renamed { @save(id, track, is_frozen: false) }
@@ -175,11 +183,7 @@ fn Model.check(self, planner: TestClient) {
   }
 }
 
-test "clashes follow the ticket, whatever was stored before" (
-  stored: [Track; 3],
-  steps: [Step; 8],
-) {
-  set_time_limit(10m)
+fn play(stored: [Track], steps: [Step]) {
   with_earlier_bookings(stored.map(track => track.plan()), () => {
     (ann, admin) = (add_planner("ann"), log_in("admin"))
     var model = Model {}
@@ -202,4 +206,35 @@ test "clashes follow the ticket, whatever was stored before" (
       model.check(ann)
     }
   })
+}
+
+test "clashes follow the ticket, whatever was stored before" (
+  stored: [Track; 3],
+  steps: [Step; 8],
+) {
+  set_time_limit(10m)
+  play(stored, steps)
+}
+
+// A move into the freeze, or with no possession a late booking. Either waits for a sign-off.
+data Proposal { of: Pick?, name: Name, miles: Miles }
+
+fn Proposal.step(self) -> Step {
+  track = Track { name: @name, miles: @miles, hours: :frozen }
+  if @of is some(pick) { :amend(pick, track) } else { :book(track) }
+}
+
+// Steps that are drawn freely seldom leave a rename this much to deal with.
+test "renames follow the ticket, whatever is stored, pending or booked since" (
+  stored: [Track; 4],
+  proposals: [Proposal; 3],
+  since: [Track; 3],
+) {
+  set_time_limit(10m)
+  renames: List<Step> = [
+    :rename(:up, :respelled),
+    :rename(:up, :hyphenated),
+    :rename(:hyphenated, :up),
+  ]
+  play(stored, proposals.map(it => it.step()) + since.map(track => Step.book(track)) + renames)
 }
