@@ -109,14 +109,20 @@ fn add_record(edit tx: Tx, possession_id: Int?, change: Change, status: Status) 
     """))
 }
 
-pub data Renamed is Json { renamed: List<Int>, not_renamed: List<Int> }
+pub data Renamed is Json { renamed: List<Int>, not_renamed: List<Int>, pending_changes: List<Int> }
 
 data NewRecord is Row { possession_id: Int, status: Status, change: Change }
 
 // Gives a line's name to each of these possessions that one planner could amend to have it. It
 // takes a few statements however many there are, since a transaction that lasts for seconds can
 // lose to other planners' changes every time that it's tried.
-pub fn rename(edit tx: Tx, found: [Stored], line: LineName, author_id: Str) -> Renamed {
+pub fn rename(
+  edit tx: Tx,
+  found: [Stored],
+  old_line: Str,
+  line: LineName,
+  author_id: Str,
+) -> Renamed {
   proved require plans.has_letter_or_digit(line)
 
   // A possession is renamed just if it's live, not frozen and named otherwise, and has been found
@@ -146,6 +152,13 @@ pub fn rename(edit tx: Tx, found: [Stored], line: LineName, author_id: Str) -> R
       and every it in found { chosen.has(it) or result.not_renamed.has(it.id) }
   }
 
+  // Its `pending_changes` has every change that was found to bring the old name back.
+  claim if succeeds {
+    last pending_on(_, old_line, line) returned listed
+      and result.pending_changes == listed.map(it => it.id.value)
+  }
+
+  pending = pending_on(edit tx, old_line, line)
   ids = found.map(stored => stored.id)
   held_up = Set.of(with_change_pending(edit tx, ids) + clashes.if_renamed(edit tx, ids, line))
   today = scheduler.today(edit tx)
@@ -161,7 +174,11 @@ pub fn rename(edit tx: Tx, found: [Stored], line: LineName, author_id: Str) -> R
   )
 
   scheduler.rename(edit tx, free, line, today)
-  Renamed { renamed: free.map(stored => stored.id), not_renamed: skipped.map(stored => stored.id) }
+  Renamed {
+    renamed: free.map(stored => stored.id),
+    not_renamed: skipped.map(stored => stored.id),
+    pending_changes: pending.map(record => record.id.value),
+  }
 }
 
 fn can_rename(stored: Stored, line: Str, today: Day, held_up: Set<Int>) -> Bool {
@@ -176,6 +193,16 @@ fn with_change_pending(edit tx: Tx, possession_ids: [Int]) -> List<Int> {
   tx.all<Int>("""
     select possession_id from {access.changes()}
     where possession_id = any({possession_ids}) and status = 'pending'
+    """)
+}
+
+// The pending bookings and amendments that propose a line, in any spelling but one.
+fn pending_on(edit tx: Tx, line: Str, except_spelled: Str) -> List<Record> {
+  tx.all<Record>("""
+    select * from {access.changes()}
+    where status = 'pending' and not is_canceled
+      and line_key(line) = line_key({line}) and line <> {except_spelled}
+    order by id
     """)
 }
 

@@ -158,8 +158,7 @@ fn Model.rename(edit self, planner: TestClient, from: Name, to: Name) {
   })
 
   reply = rename(planner, from.typed, to.typed)
-  expect is_renamed(reply, renamed.keys(), not_renamed)
-  expect reply.json_at("pending_changes") == json.encode(pending_changes.sorted())
+  expect is_renamed(reply, renamed.keys(), not_renamed, pending_changes.sorted())
 
   before = copy self
   for id, track in renamed { @save(id, track, is_frozen: false) }

@@ -197,5 +197,5 @@ fn rename(planner: SignedIn<Text>, edit tx: Tx, wanted: Renaming) -> changes.Ren
     order by id + 0 for update
     """)
 
-  changes.rename(edit tx, found, wanted.to, planner.id)
+  changes.rename(edit tx, found, wanted.from, wanted.to, planner.id)
 }

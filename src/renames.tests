@@ -85,7 +85,7 @@ test "a possession with a change pending isn't renamed until that's decided" {
     (a, b) = (book(ann, "2027-06-16"), book(ann, "2027-06-17"))
     held = amend(ann, a, revision: 1, night_of("2027-01-13", "Up Mn"))
     expect held.status() == 202
-    expect is_renamed(rename(bo), [b], [a])
+    expect is_renamed(rename(bo), [b], [a], [held.int_at("id")])
 
     path = "/changes/{held.int_at("id")}"
     expect ann.get(path).text_at("status") == "pending"
@@ -201,15 +201,15 @@ test "a notice that's overdue goes before a rename, and the next has the new nam
   })
 }
 
-test "a pending booking, or a pending move onto the line, keeps its name and holds nothing up" {
+test "a pending booking, or a pending move onto the line, is listed, and keeps its name" {
   with_server(() => {
     (ann, bo) = ann_and_bo()
     (a, b) = (book(ann, "2027-06-16"), book(ann, "2027-06-16", "Down Main"))
-    expect ann.post("/possessions", night_of("2027-01-13", "Up Mn")).status() == 202
-    expect amend(ann, b, revision: 1, night_of("2027-01-14", "Up Mn")).status() == 202
+    booking = pending(ann.post("/possessions", night_of("2027-01-13", "Up Mn")))
+    move = pending(amend(ann, b, revision: 1, night_of("2027-01-14", "Up Mn")))
 
     before = ann.get("/changes?status=pending").body
-    expect is_renamed(rename(bo), [a], [])
+    expect is_renamed(rename(bo), [a], [], [booking, move])
     expect ann.get("/changes?status=pending").body == before
   })
 }
@@ -234,14 +234,28 @@ test "a rename lists a pending booking on the old name, even once it has lapsed"
     _ = pending(cancel(ann, a, revision: 1))
     x = pending(ann.post("/possessions", night_of("2027-01-14", " up  MN")))
     _ = pending(ann.post("/possessions", night_of("2027-01-15", "Down Mn")))
-    expect rename(bo).body == "\{\"renamed\":[],\"not_renamed\":[{a}],\"pending_changes\":[{x}]}"
+    expect is_renamed(rename(bo), [], [a], [x])
 
     shown = ann.get("/changes/{x}")
     expect shown.text_at("status") == "pending" and shown.text_at("change.plan.line") == " up  MN"
 
     skip_to("2027-01-14T06:00:00Z")
     expect sign_off(log_in("bo"), x).text_at("code") == "lapsed"
-    expect rename(log_in("bo")).json_at("pending_changes") == "[{x}]"
+    expect is_renamed(rename(log_in("bo")), [], [], [x])
+  })
+}
+
+test "a rename lists every pending change, even more than a page" {
+  set_time_limit(120s)
+  with_server(() => {
+    (ann, bo) = ann_and_bo()
+    var ids = List<Int>()
+    for miles in 0..120 {
+      plan = between(night_of("2027-01-14", "Up Mn"), "{miles}m 00ch", "{miles}m 40ch")
+      ids.push(pending(ann.post("/possessions", plan)))
+    }
+
+    expect is_renamed(rename(bo), [], [], ids.sorted())
   })
 }
 
@@ -342,7 +356,9 @@ test "when a rename races another change, one of them comes first" {
       expect match rival {
         :booking => is_renamed(ours, [2], [1]) and theirs.status() == 201 and first == "Up Mn 1"
         :amendment => is_renamed(ours, [2], []) and first == "Down Main 2"
-        :proposal => is_renamed(ours, [2], [1]) and theirs.status() == 202 and first == "Up Mn 1"
+        :proposal => is_renamed(ours, [2], [1], [theirs.int_at("id")])
+          and theirs.status() == 202
+          and first == "Up Mn 1"
         :same_rename => is_renamed(ours, [], []) and is_renamed(theirs, [1, 2], [])
         :other_rename => is_renamed(ours, [2], [1]) and is_renamed(theirs, [3, 4], [])
       }

@@ -157,9 +157,19 @@ pub fn rename(planner: TestClient, from: Str = "Up Mn", to: Str = "Up Main") -> 
   planner.post("/lines/rename", json.object().put("from", from).put("to", to).finish())
 }
 
-pub fn is_renamed(reply: Reply, renamed: [Int], not_renamed: [Int]) -> Bool {
+pub fn is_renamed(
+  reply: Reply,
+  renamed: [Int],
+  not_renamed: [Int],
+  pending_changes: [Int] = [],
+) -> Bool {
   reply.status() == 200
-    and reply.body == json.object().put("renamed", renamed).put("not_renamed", not_renamed).finish()
+    and reply.body
+      == json.object()
+        .put("renamed", renamed)
+        .put("not_renamed", not_renamed)
+        .put("pending_changes", pending_changes)
+        .finish()
 }
 
 pub fn skip_to(moment: Str) {

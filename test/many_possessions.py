@@ -126,7 +126,7 @@ def check_rename(token):
         for planner in planners:
             planner.result()
 
-    assert reply == (200, {"renamed": ids[10:], "not_renamed": ids[:10]}), reply
+    assert reply == (200, {"renamed": ids[10:], "not_renamed": ids[:10], "pending_changes": []}), reply
     assert [it["id"] for it in call("/possessions?line=up%20mn", None, token)[1]["items"]] == ids[:10]
     assert call(f"/possessions/{ids[-1]}", None, token)[1]["clashes_with"] == ids[-200:-100]
 
