@@ -259,6 +259,39 @@ test "a rename lists every pending change, even more than a page" {
   })
 }
 
+test "a possession that's in a pending move's way isn't renamed until that's decided" {
+  with_server(() => {
+    (ann, bo) = ann_and_bo()
+    a = book_late(ann, bo, "2027-01-13")
+    x = pending(amend(ann, a, revision: 1, night_of("2027-06-16", "Up Mn")))
+    (b, c) = (book(ann, "2027-06-16"), book(ann, "2027-06-17"))
+    expect is_clash(sign_off(bo, x), [b])
+
+    expect is_renamed(rename(bo), [c], [a, b], [x])
+    expect line_and_revision(ann, b) == "Up Mn 1" and is_clash(sign_off(bo, x), [b])
+
+    expect bo.post("/changes/{x}/reject", "").status() == 200
+    expect is_renamed(rename(bo), [b], [a])
+  })
+}
+
+test "all that's in a pending booking's way stays on its line, though only 100 are shown" {
+  set_time_limit(120s)
+  with_server(() => {
+    (ann, bo) = ann_and_bo()
+    june = night_of("2027-06-16", "Up Mn")
+    since_january = between(june.replace("06-16T01:00", "01-13T01:00"), "0m 00ch", "119m 00ch")
+    x = pending(ann.post("/possessions", since_january))
+    var ids = List<Int>()
+    for miles in 0..=120 {
+      ids.push(booked(ann, between(june, "{miles}m 00ch", "{miles}m 40ch")))
+    }
+
+    expect is_renamed(rename(bo, to: "UP MN"), ids, [], [x])
+    expect is_renamed(rename(bo), ids[120..], ids[..120], [x])
+  })
+}
+
 // ## Clashes
 
 test "a possession that would clash on its new line isn't renamed until the way is clear" {
