@@ -134,6 +134,25 @@ fn Model.sign(edit self, signer: TestClient, pick: Pick) {
   _ = @pending.swap_remove(change)
 }
 
+// Each item that a route lists, paired with each possession in its `clashes_with`.
+fn shown_clashes(planner: TestClient, path: Str) -> Set<(Int, Int)> {
+  var pairs = Set<(Int, Int)>()
+  page = json.parse(planner.get(path).body)
+  for item in page.at("items").items() {
+    for other in item.at("clashes_with").items() { pairs.add((item.at("id").int(), other.int())) }
+  }
+
+  pairs
+}
+
+// This asks only the service, so it holds even if the model has the rules wrong.
+fn rename_hiding_nothing(planner: TestClient, from: Name, to: Name) -> Reply {
+  in_the_way = shown_clashes(planner, "/changes")
+  reply = rename(planner, from.typed, to.typed)
+  expect shown_clashes(planner, "/changes").has_all(in_the_way)
+  reply
+}
+
 // A possession is renamed unless that needs a sign-off, or makes a clash that wasn't there.
 fn Model.rename(edit self, planner: TestClient, from: Name, to: Name) {
   var renamed = Map<Int, Track>(), not_renamed = List<Int>()
@@ -157,7 +176,7 @@ fn Model.rename(edit self, planner: TestClient, from: Name, to: Name) {
     if name.line == from.line and name != to { change } else { none }
   })
 
-  reply = rename(planner, from.typed, to.typed)
+  reply = rename_hiding_nothing(planner, from, to)
   expect is_renamed(reply, renamed.keys(), not_renamed, pending_changes.sorted())
 
   before = copy self
