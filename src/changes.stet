@@ -160,8 +160,14 @@ pub fn rename(
 
   pending = pending_on(edit tx, old_line, line)
   ids = found.map(stored => stored.id)
-  held_up = Set.of(with_change_pending(edit tx, ids) + clashes.if_renamed(edit tx, ids, line))
+  var held_up = Set.of(with_change_pending(edit tx, ids) + clashes.if_renamed(edit tx, ids, line))
   today = scheduler.today(edit tx)
+  if not clashes.is_same_line(edit tx, old_line, line) {
+    staying = pending.map(record => record.change.plan)
+    others = found.filter(stored => can_rename(stored, line, today, held_up))
+    held_up.extend(clashes.tied_to(staying, others).map(stored => stored.id))
+  }
+
   free = found.filter(stored => can_rename(stored, line, today, held_up))
   skipped = found.filter(stored => not can_rename(stored, line, today, held_up))
 

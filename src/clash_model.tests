@@ -153,7 +153,7 @@ fn rename_hiding_nothing(planner: TestClient, from: Name, to: Name) -> Reply {
   reply
 }
 
-// A possession is renamed unless that needs a sign-off, or makes a clash that wasn't there.
+// A possession is renamed unless that needs a sign-off, makes a clash or hides one.
 fn Model.rename(edit self, planner: TestClient, from: Name, to: Name) {
   var renamed = Map<Int, Track>(), not_renamed = List<Int>()
   for id, booked in @possessions {
@@ -163,7 +163,9 @@ fn Model.rename(edit self, planner: TestClient, from: Name, to: Name) {
     wanted = Track { ..track, name: to }
     if booked.is_frozen
         or @pending.any((_, it) => it.id == id)
-        or not @in_the_way(Wanted { id, track: wanted }).is_empty() {
+        or not @in_the_way(Wanted { id, track: wanted }).is_empty()
+        or (from.line != to.line
+          and @pending.any((_, it) => @clashes_with(it.id, it.track).has(id))) {
       not_renamed.push(id)
     } else {
       renamed[id] = wanted

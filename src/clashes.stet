@@ -69,6 +69,26 @@ pub fn if_renamed(edit tx: Tx, ids: [Int], line: Str) -> List<Int> {
     """)
 }
 
+pub fn is_same_line(edit tx: Tx, name: Str, other: Str) -> Bool {
+  row.required(tx.one<Bool>("select line_key({name}) = line_key({other})"))
+}
+
+// Those of a line's possessions that would hide a clash if they left it, when these plans stay.
+pub fn tied_to(staying: [Plan], possessions: [Stored]) -> List<Stored> {
+  var loose = copy possessions, tied = List<Stored>()
+  for plan in staying { tied.append(take_overlapping(edit loose, plan)) }
+  tied
+}
+
+fn take_overlapping(edit loose: List<Stored>, plan: Plan) -> List<Stored> {
+  taken = loose.filter(stored => stored.possession.plan.overlaps(plan))
+  if not taken.is_empty() {
+    loose.retain(stored => not stored.possession.plan.overlaps(plan))
+  }
+
+  taken
+}
+
 const attachment: Str = "clash"
 
 data Refusal is Json { error: Text, code: Text, clashes_with: List<Int> }

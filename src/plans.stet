@@ -68,3 +68,12 @@ pub fn Plan.week(self) -> Week {
 
   calendar.week_of(calendar.day_at(@starts_at))
 }
+
+// Whether two plans would clash if they were on the same line. Mileages include both ends, and
+// times don't include `ends_at`.
+pub fn Plan.overlaps(self, other: Plan) -> Bool {
+  @starts_at < other.ends_at
+    and other.starts_at < @ends_at
+    and @from_mileage.in_chains() <= other.to_mileage.in_chains()
+    and other.from_mileage.in_chains() <= @to_mileage.in_chains()
+}

@@ -275,6 +275,24 @@ test "a possession that's in a pending move's way isn't renamed until that's dec
   })
 }
 
+test "a rename and a sign-off agree on what's in the way, at the edges of a plan" {
+  with_server(() => {
+    (ann, bo) = ann_and_bo()
+    june = night_of("2027-06-16", "Up Mn")
+    x = pending(ann.post("/possessions", june.replace("06-16T01:00", "01-13T01:00")))
+    ids = [
+      between(june, "12m 40ch", "12m 40ch"),
+      between(june, "14m 05ch", "14m 05ch"),
+      between(june, "9m 00ch", "12m 39ch"),
+      between(june, "14m 06ch", "100m 00ch"),
+      during(june, "06:00", "07:00"),
+    ].map(plan => booked(ann, plan))
+
+    expect is_clash(sign_off(bo, x), ids[..2])
+    expect is_renamed(rename(bo), ids[2..], ids[..2], [x])
+  })
+}
+
 test "all that's in a pending booking's way stays on its line, though only 100 are shown" {
   set_time_limit(120s)
   with_server(() => {
