@@ -1,11 +1,11 @@
-// Renaming a line. The first seven tests are the ticket's cases.
+// Renaming a line.
 import tasks
 import time { Date }
 import server/scenarios { Reply, TestClient, anonymous, becomes_true, checkpoint, wait }
 import ./scenes {
-  amend, ann_and_bo, between, booked, cancel, during, id_of, is_clash, is_renamed, listed_ids,
-  log_in, mailed, night_of, notices_of, rename, saved_rows, sign_off, skip_to, stall_scheduler,
-  with_earlier_bookings, with_server,
+  add_planner, amend, ann_and_bo, between, booked, cancel, during, id_of, is_clash, is_renamed,
+  listed_ids, log_in, mailed, night_of, notices_of, rename, saved_rows, sign_off, skip_to,
+  stall_scheduler, with_earlier_bookings, with_server,
 }
 
 with scenarios
@@ -338,13 +338,65 @@ test "possessions that were stored with a clash are renamed together, and still 
   })
 }
 
-test "a stored clash ends if only one of its possessions can be renamed" {
+test "a stored clash stays on its line if only one of its possessions could be renamed" {
   june = night_of("2027-06-16", "Up Mn")
   plans = [june, during(june, "05:00", "06:00"), during(night_of("2027-06-16"), "01:00", "02:00")]
   with_earlier_bookings(plans, () => {
     planner = log_in("admin")
-    expect is_renamed(rename(planner), [2], [1])
-    expect listed_ids(planner, "is_clashing=true").is_empty()
+    expect is_renamed(rename(planner), [], [1, 2])
+    expect listed_ids(planner, "is_clashing=true") == [1, 2]
+  })
+}
+
+// On June 16, possession 2 clashes with 1 and with 3. Possession 4 is for June 17.
+fn with_chain_of_clashes(scene: fn()) {
+  june = night_of("2027-06-16", "Up Mn")
+  plans = [
+    june,
+    between(june, "14m 00ch", "15m 00ch"),
+    between(june, "15m 00ch", "16m 00ch"),
+    night_of("2027-06-17", "Up Mn"),
+  ]
+
+  with_earlier_bookings(plans, scene)
+}
+
+test "a chain of clashes stays together while one has a change pending, and then goes together" {
+  with_chain_of_clashes(() => {
+    (ann, bo) = (add_planner("ann"), add_planner("bo"))
+    x = pending(amend(ann, 1, revision: 1, night_of("2027-01-13", "Up Mn")))
+    expect is_renamed(rename(bo), [4], [1, 2, 3], [x])
+    expect listed_ids(ann, "is_clashing=true") == [1, 2, 3]
+
+    expect ann.post("/changes/{x}/reject", "").status() == 200
+    expect is_renamed(rename(bo), [1, 2, 3], [])
+    expect listed_ids(ann, "is_clashing=true") == [1, 2, 3]
+  })
+}
+
+test "a chain of clashes stays together if one would make a new clash, but can be respelled apart" {
+  with_chain_of_clashes(() => {
+    (ann, bo) = (add_planner("ann"), add_planner("bo"))
+    _ = booked(ann, between(night_of("2027-06-16"), "15m 40ch", "17m 00ch"))
+    expect is_renamed(rename(bo), [4], [1, 2, 3])
+
+    x = pending(amend(ann, 1, revision: 1, night_of("2027-01-13", "Up Mn")))
+    expect is_renamed(rename(bo, "up mn", "UP MN"), [2, 3], [1], [x])
+    expect listed_ids(ann, "is_clashing=true") == [1, 2, 3]
+  })
+}
+
+test "all that clashes with a frozen possession stays on its line, though only 100 are shown" {
+  june = night_of("2027-06-16", "Up Mn")
+  plans = List.filled(120, copy june) + [
+    june.replace("06-16T01:00", "01-13T01:00"),
+    during(june, "05:00", "07:00"),
+    during(june, "06:00", "08:00"),
+    during(june, "08:00", "09:00"),
+  ]
+
+  with_earlier_bookings(plans, () => {
+    expect is_renamed(rename(log_in("admin")), [124], List.filled_by(123, i => i + 1))
   })
 }
 
