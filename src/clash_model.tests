@@ -147,8 +147,10 @@ fn shown_clashes(planner: TestClient, path: Str) -> Set<(Int, Int)> {
 
 // This asks only the service, so it holds even if the model has the rules wrong.
 fn rename_hiding_nothing(planner: TestClient, from: Name, to: Name) -> Reply {
+  clashing = shown_clashes(planner, "/possessions")
   in_the_way = shown_clashes(planner, "/changes")
   reply = rename(planner, from.typed, to.typed)
+  expect shown_clashes(planner, "/possessions") == clashing
   expect shown_clashes(planner, "/changes").has_all(in_the_way)
   reply
 }
@@ -257,4 +259,14 @@ test "renames follow the ticket, whatever is stored, pending or booked since" (
     :rename(:hyphenated, :up),
   ]
   play(stored, proposals.map(it => it.step()) + since.map(track => Step.book(track)) + renames)
+}
+
+test "a rename of a line that's full of clashes follows the ticket" (
+  crowded: [(Miles, Hours); 5],
+  other: (Miles, Hours),
+) {
+  set_time_limit(10m)
+  var stored = crowded.map(((miles, hours)) => Track { name: :up, miles, hours })
+  stored.push(Track { name: :hyphenated, miles: other.0, hours: other.1 })
+  play(stored, [:rename(:up, :hyphenated)])
 }
