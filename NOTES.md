@@ -20,7 +20,7 @@
 14. A change is only refused as a clash when it would make one, and the refusal saves and issues nothing.
 15. A rename changes no mileage or time, and nothing in the plan of a possession on another line.
 16. A rename's `renamed` has exactly the possessions whose name it changed.
-17. A rename never takes a possession out of a pending change's way.
+17. A rename never ends a clash, nor takes a possession out of a pending change's way.
 
 ## Other rules
 - The lead times are 12 weeks for the provisional notice, 6 for the confirmed one and 2 for the final one.
@@ -42,8 +42,8 @@
 - A pending change holds no track, and its possession keeps its present track until the sign-off. A change that has lapsed still shows what's in its way.
 - Possessions that were stored with a clash keep their notices. An amendment may keep such a clash, and even widen it, but once it has ended it can't be made again.
 - A rename gives its `to`, as typed, to each possession on `from` that isn't canceled, hasn't ended and isn't already spelled so. Each moves on one revision, with the caller as author. Pending changes stay as they were proposed.
-- A rename skips a possession that's frozen, has a change pending, or would make a new clash. Between two lines, it also skips one that's in a pending change's way. Those are its `not_renamed`, and nothing is saved or proposed for them.
-- A rename is one step, so possessions that were stored with a clash are renamed together, and keep it. If only one of the two can go to the other line, it does, and that ends the clash.
+- A rename skips a possession that's frozen, has a change pending, or would make a new clash. Between two lines, it also skips one that's in a pending change's way, or that clashes with one that stays. Those are its `not_renamed`, and nothing is saved or proposed for them.
+- A possession that has ended is in none of a rename's lists, even if it clashes with one that's in `not_renamed`.
 - A rename issues no notice of its own. One that's already overdue goes first, with the old name, as it does before any change.
 - The `line` filter takes a name with no letter or digit, so that a stored one can be found. A name that's empty, all spaces, too long or has a control character is a bad value, as is any other filter of possessions that's empty.
 - A possession or pending change that's already stored with no letter or digit in its line's name is shown, gets its notices, and can be decided or canceled. An amendment has to rename it.

@@ -113,9 +113,9 @@ pub data Renamed is Json { renamed: List<Int>, not_renamed: List<Int>, pending_c
 
 data NewRecord is Row { possession_id: Int, status: Status, change: Change }
 
-// Gives a line's name to each of these possessions that one planner could amend to have it. It
-// takes a few statements however many there are, since a transaction that lasts for seconds can
-// lose to other planners' changes every time that it's tried.
+// Gives a line's name to each of these possessions that one planner could amend to have it, unless
+// that would hide a clash. It takes a few statements however many there are, since a transaction
+// that lasts for seconds can lose to other planners' changes every time that it's tried.
 pub fn rename(
   edit tx: Tx,
   found: [Stored],
@@ -163,8 +163,10 @@ pub fn rename(
   var held_up = Set.of(with_change_pending(edit tx, ids) + clashes.if_renamed(edit tx, ids, line))
   today = scheduler.today(edit tx)
   if not clashes.is_same_line(edit tx, old_line, line) {
-    staying = pending.map(record => record.change.plan)
     others = found.filter(stored => can_rename(stored, line, today, held_up))
+    stuck = found.filter(stored => not can_rename(stored, line, today, held_up))
+    staying =
+      pending.map(record => record.change.plan) + stuck.map(stored => stored.possession.plan)
     held_up.extend(clashes.tied_to(staying, others).map(stored => stored.id))
   }
 

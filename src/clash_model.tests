@@ -166,12 +166,19 @@ fn Model.rename(edit self, planner: TestClient, from: Name, to: Name) {
     if booked.is_frozen
         or @pending.any((_, it) => it.id == id)
         or not @in_the_way(Wanted { id, track: wanted }).is_empty()
-        or (from.line != to.line
-          and @pending.any((_, it) => @clashes_with(it.id, it.track).has(id))) {
+        or (from.line != to.line and @pending.any((_, it) => @in_the_way(it).has(id))) {
       not_renamed.push(id)
     } else {
       renamed[id] = wanted
     }
+  }
+
+  // If one stays, so does each that clashes with it, and each that clashes with those.
+  while from.line != to.line {
+    id = renamed.keys().first_where(it => @clashes_of(it).any(other => not_renamed.has(other)))
+      else break
+    not_renamed.push(id)
+    renamed.retain((other, _) => other != id)
   }
 
   // Whatever could still bring the old name back is listed.
@@ -181,7 +188,7 @@ fn Model.rename(edit self, planner: TestClient, from: Name, to: Name) {
   })
 
   reply = rename_hiding_nothing(planner, from, to)
-  expect is_renamed(reply, renamed.keys(), not_renamed, pending_changes.sorted())
+  expect is_renamed(reply, renamed.keys(), not_renamed.sorted(), pending_changes.sorted())
 
   before = copy self
   for id, track in renamed { @save(id, track, is_frozen: false) }

@@ -74,9 +74,17 @@ pub fn is_same_line(edit tx: Tx, name: Str, other: Str) -> Bool {
 }
 
 // Those of a line's possessions that would hide a clash if they left it, when these plans stay.
+// That's each that overlaps one of the plans, each that overlaps one of those, and so on.
 pub fn tied_to(staying: [Plan], possessions: [Stored]) -> List<Stored> {
   var loose = copy possessions, tied = List<Stored>()
   for plan in staying { tied.append(take_overlapping(edit loose, plan)) }
+
+  var done = 0
+  while done < tied.size {
+    tied.append(take_overlapping(edit loose, tied[done].possession.plan))
+    done += 1
+  }
+
   tied
 }
 
