@@ -1,7 +1,8 @@
 import tasks
-import server/scenarios { becomes_true, checkpoint, consistently }
+import server/scenarios { becomes_true, checkpoint, consistently, last_as_reply, wait }
 import ./scenes {
-  add_planner, amend, book, cancel, log_in, mailed, notices_of, plan_on, skip_to, with_server,
+  add_planner, amend, ann_and_bo, between, book, booked, cancel, during, is_renamed, log_in, mailed,
+  night_of, notices_of, plan_on, skip_to, with_server,
 }
 
 with scenarios
@@ -24,6 +25,68 @@ test "before the freeze a change is saved at once, and the next notice carries i
       5s,
       () => mailed(since) == ["Possession 1: provisional notice, version 1 (Down Main)"],
     )
+  })
+}
+
+test "each amendment within the week reissues the furthest notice, and the next keeps its day" {
+  with_server(() => {
+    (ann, _) = ann_and_bo()
+    (since, a) = (checkpoint(), booked(ann, night_of("2027-02-26")))
+    skip_to("2027-01-09T09:00:00Z")
+    expect becomes_true(5s, () => mailed(since).size == 2)
+
+    (planner, moved) = (log_in("ann"), night_of("2027-02-20", "Down Goods"))
+    expect amend(planner, a, revision: 1, moved).status() == 200
+    expect becomes_true(5s, () => mailed(since).size == 3)
+    mail = last_as_reply(since.outgoing_calls("MAIL")).body
+    expect mail.contains("Sat 2027-02-20 01:00 GMT") and mail.contains("Sat 2027-02-20 06:00 GMT")
+
+    expect amend(planner, a, revision: 2, during(moved, "01:00", "07:00")).status() == 200
+    expect is_renamed(scenes.rename(log_in("bo"), "Down Goods", "Down Relief"), [a], [])
+    skip_to("2027-02-05T23:59:00Z")
+    wait(5s)
+    expect mailed(since).size == 4
+
+    skip_to("2027-02-06T00:00:00Z")
+    expect becomes_true(5s, () => mailed(since).size == 5)
+    expect mailed(since)[2..] == [
+      "Possession {a}: confirmed notice, version 2 (Down Goods)",
+      "Possession {a}: confirmed notice, version 3 (Down Goods)",
+      "Possession {a}: final notice, version 1 (Down Relief)",
+    ]
+  })
+}
+
+test "an amendment is reissued only if there's been a notice, and once even if it's repeated" {
+  with_server(() => {
+    (ann, _) = ann_and_bo()
+    (since, a) = (checkpoint(), booked(ann, night_of("2027-06-16", "Up Mn")))
+    moved = night_of("2027-06-17", "Up Mn")
+    expect amend(ann, a, revision: 1, moved).status() == 200
+    skip_to("2027-03-19T23:59:00Z")
+    expect consistently(5s, () => mailed(since).is_empty())
+
+    skip_to("2027-03-20T00:00:00Z")
+    expect becomes_true(5s, () => mailed(since).size == 1)
+    expect last_as_reply(since.outgoing_calls("MAIL")).body.contains("Thu 2027-06-17")
+
+    retrying = log_in("ann").with_header("idempotency-key", "one-chain-more")
+    longer = between(moved, "12m 40ch", "14m 06ch")
+    for _ in 0..2 {
+      expect amend(retrying, a, revision: 2, longer).status() == 200
+    }
+
+    expect becomes_true(5s, () => mailed(since).size == 2)
+    skip_to("2027-04-30T22:59:00Z")
+    expect consistently(5s, () => mailed(since).size == 2)
+
+    skip_to("2027-04-30T23:00:00Z")
+    expect becomes_true(5s, () => mailed(since).size == 3)
+    expect mailed(since) == [
+      "Possession {a}: provisional notice, version 1 (Up Mn)",
+      "Possession {a}: provisional notice, version 2 (Up Mn)",
+      "Possession {a}: confirmed notice, version 1 (Up Mn)",
+    ]
   })
 }
 
