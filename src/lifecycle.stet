@@ -211,10 +211,8 @@ pub fn Possession.apply(edit self, change: Change, signer: Str?, today: Day) -> 
   // One planner alone can never put a final notice in front of readers by making a change.
   claim if succeeds and signer is none { result.reissue != :final and not result.due.has(:final) }
 
-  // Readers are never left expecting a possession in a week that it has left.
-  claim if succeeds
-      and was.reached is not none
-      and (change.is_canceled or week != was.plan.week()) {
+  // Readers who have had a notice are never left with a plan that has since changed.
+  claim if succeeds and was.reached is not none {
     result.reissue is not none or not result.due.is_empty()
   }
 
