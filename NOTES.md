@@ -21,6 +21,7 @@
 15. A rename changes no mileage or time, and nothing in the plan of a possession on another line.
 16. A rename's `renamed` has exactly the possessions whose name it changed.
 17. A rename never ends a clash, nor takes a possession out of a pending change's way.
+18. Once a possession has had a notice, every saved amendment is followed by one with its new plan. A rename doesn't count as an amendment.
 
 ## Other rules
 - The lead times are 12 weeks for the provisional notice, 6 for the confirmed one and 2 for the final one.
@@ -30,7 +31,7 @@
 - If nobody can tell whether the relay took a notice, it's `unconfirmed`, and waits for a planner to resend or dismiss it.
 - A possession that runs into a second week gets its notices by the one that it starts in. The `week` filter lists it in both.
 - Notices that are overdue, after a late booking or an outage, go out at once and in order. They keep their own due dates.
-- Before the freeze, a change within the same week waits for the next notice. A cancellation or a move to another week reissues the furthest notice that has gone out, unless the move makes a notice overdue, which then goes instead.
+- Before the freeze, a cancellation or any amendment, however small, reissues the furthest notice so far, if there's been one. If a move makes a notice overdue, that goes instead. Nothing is reissued for an amendment that an earlier release saved.
 - After a move to another week, each notice whose new due day is still to come goes out on that day, as a new version if it has gone before.
 - A frozen possession stays frozen, however far it's put off. One that's canceled before its freeze never becomes frozen.
 - If a signed-off change is what makes the final notice due, as with a late booking, one final notice serves as both that and the reissue.

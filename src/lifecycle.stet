@@ -120,7 +120,7 @@ pub spec fn Change.names_its_line(self) -> Bool {
   @is_canceled or plans.has_letter_or_digit(@plan.line)
 }
 
-// The amendment that gives its line another name.
+// The change that a rename records for it.
 pub fn Possession.renaming(self, line: LineName, author_id: Str) -> Change {
   Change { revision: @revision + 1, plan: Plan { ..@plan, line }, is_canceled: false, author_id }
 }
@@ -192,10 +192,9 @@ pub fn Possession.apply(edit self, change: Change, signer: Str?, today: Day) -> 
 
   claim if succeeds { @is_frozen() == (was.is_frozen() or signer is not none) }
 
-  // An unsigned change within the same week waits for the next notice, unless that's already due.
+  // An unsigned amendment within the same week makes no notice due that wasn't already.
   claim if succeeds and signer is none and not change.is_canceled and week == was.plan.week() {
-    result.reissue is none
-      and (was.is_behind(today) or every stage: Stage { not result.due.has(stage) })
+    was.is_behind(today) or every stage: Stage { not result.due.has(stage) }
   }
 
   // An unsigned cancellation reissues the furthest notice that has gone out, and issues no other.
@@ -203,8 +202,8 @@ pub fn Possession.apply(edit self, change: Change, signer: Str?, today: Day) -> 
     result.reissue == was.reached and result.due.is_empty()
   }
 
-  // So does an unsigned move, unless it makes a notice overdue, which then goes instead.
-  claim if succeeds and signer is none and not change.is_canceled and week != was.plan.week() {
+  // So does an unsigned amendment, unless it makes a notice overdue, which then goes instead.
+  claim if succeeds and signer is none and not change.is_canceled {
     result.reissue == if result.due.is_empty() { was.reached } else { none }
   }
 
@@ -253,7 +252,6 @@ pub fn Possession.apply(edit self, change: Change, signer: Str?, today: Day) -> 
   if signer == change.author_id { fail Refusal.own_change }
   if signer is none and @needs_sign_off(change, today) { fail Refusal.needs_sign_off }
 
-  leaves_its_week = change.is_canceled or change.plan.week() != @plan.week()
   @revision = change.revision
   @replan(change.plan, today)
   if change.is_canceled {
@@ -268,9 +266,8 @@ pub fn Possession.apply(edit self, change: Change, signer: Str?, today: Day) -> 
     return Issues { due: due.filter(stage => stage != :final), reissue: :final }
   }
 
-  // Most changes can wait for the next notice. But if readers are expecting one that won't come,
-  // they're told now.
-  reissue = if leaves_its_week and due.is_empty() { @reached } else { none }
+  // A notice that has just fallen due already shows the change.
+  reissue = if due.is_empty() { @reached } else { none }
   Issues { due, reissue }
 }
 

@@ -42,10 +42,11 @@ fn change_to(possession: Possession, plan: Plan, is_canceled: Bool = false) -> C
   Change { revision: possession.revision + 1, plan, is_canceled, author_id: "ann" }
 }
 
-test "a change within the week waits for the next notice" {
+test "a change within the week is announced, and the next notice keeps its day" {
   var possession = june_possession("2027-05-28")
   change = change_to(possession, plan_on(day("2027-06-12")))
-  expect possession.apply(change, none, day("2027-05-28")) == Issues { due: [], reissue: none }
+  expect possession.apply(change, none, day("2027-05-28"))
+    == Issues { due: [], reissue: :confirmed }
   expect possession.next_due_day() == day("2027-05-29")
 }
 

@@ -59,11 +59,10 @@ fn Model.set_off_by(
     was_to_come and not cancels and not weeks_before(date, weeks).is_after(@today)
   })
 
-  has_moved = @starts_on.map(old_date => weeks_before(old_date, 0)) != weeks_before(date, 0)
   furthest = lead_weeks.last_where(((stage, _)) => before.any(notice => notice.starts_with(stage)))
   if is_signed {
     issued.push_unique(("final", 2))
-  } else if (cancels or has_moved) and issued.is_empty() and furthest is some(notice) {
+  } else if issued.is_empty() and furthest is some(notice) {
     issued.push(notice)
   }
 

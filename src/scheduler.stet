@@ -83,8 +83,8 @@ pub fn apply(
   save(edit tx, stored, possession, issues, change_id)
 }
 
-// Saves what `apply` would for the renaming of each. It's one statement, so two that clash are
-// never on different lines.
+// Moves each on to a revision with the new name, but unlike `apply`, reissues nothing. It's one
+// statement, so two that clash are never on different lines.
 pub fn rename(edit tx: Tx, found: [Stored], line: Str, day: Day) {
   // Nobody signs off a rename, so it never touches a frozen possession.
   proved require every stored in found {

@@ -41,15 +41,16 @@ test "notices that fell due while the server was off are issued when it starts" 
 }
 
 test "a notice that the scheduler is late with goes before a change, and shows the old plan" {
+  (day, due_on) = each(("2027-12-01", "2027-09-04"), ("2027-06-17", "2027-03-20"))
   with_server(() => {
     id = book(log_in("admin"), "2027-06-16")
     stall_scheduler()
     skip_to("2027-03-20T12:00:00Z")
-    moved = amend(log_in("admin"), id, revision: 1, plan_on("2027-12-01", "Down Main"))
+    moved = amend(log_in("admin"), id, revision: 1, plan_on(day, "Down Main"))
     expect moved.status() == 200
     expect column("select subject || ' ' || due_on from notice order by id") == [
       "Possession 1: provisional notice, version 1 (Up Main) 2027-03-20",
-      "Possession 1: provisional notice, version 2 (Down Main) 2027-09-04",
+      "Possession 1: provisional notice, version 2 (Down Main) {due_on}",
     ]
   })
 }

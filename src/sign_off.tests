@@ -90,8 +90,10 @@ test "a change that races the final notice is either in it or held for a sign-of
     expect status is 200 | 202
 
     line = if status == 200 { "Down Main" } else { "Up Main" }
-    expect becomes_true(5s, () => notices_of(id) == usual_notices)
-    expect planner.get("/notices/3").text_at("subject").ends_with("({line})")
+    var notices = copy usual_notices
+    if status == 200 { notices.insert(2, "confirmed 2") }
+    expect becomes_true(5s, () => notices_of(id) == notices)
+    expect planner.get("/notices/{notices.size}").text_at("subject").ends_with("({line})")
     expect planner.get("/possessions/{id}").text_at("plan.line") == line
   })
 }
