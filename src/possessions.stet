@@ -20,9 +20,11 @@ pub fn add_routes(edit router: http.Router<Text>) {
   router.change("POST /possessions", book)
   router.change("PUT /possessions/:id", amend)
   router.change("POST /possessions/:id/cancel", cancel)
-  router.change("POST /lines/rename", rename)
   router.query("GET /possessions", list)
   router.query("GET /possessions/:id", show)
+
+  // A rename may compare most pairs of a line's possessions, and a transaction can't yield.
+  router.with(http.Options { cpu: 10s }, group => group.change("POST /lines/rename", rename))
 }
 
 data DueDays is Json { provisional: Date, confirmed: Date, final: Date }

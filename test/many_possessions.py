@@ -1,7 +1,8 @@
 #!/usr/bin/env python3
 """Times bookings and filtered pages with 20,000 possessions stored, all on one line.
 
-It then renames a line of 2,000 more into that one, while planners keep booking it.
+It then renames a line of 2,000 more into that one, while planners keep booking it, and
+tries to rename a chain of 20,000 clashes.
 """
 import itertools
 import json
@@ -20,14 +21,15 @@ from datetime import date, timedelta
 INSTANT = 0.25  # Seconds. Each takes about a tenth of that, or less.
 PASSWORD = "a password for this script"
 
-# One a night, apart from the last 200, which an earlier release let share a night.
+# One a night, apart from the last 200, which an earlier release let share a night. If they
+# last for over a day, each clashes with the next too.
 STORE = """
     alter table possession disable trigger user;
     alter table change disable trigger user;
     insert into possession (
       revision, is_canceled, next_stage, is_clashing, line, from_mileage, to_mileage, starts_at, ends_at)
-    select 1, false, 'provisional', n > {count} - 200, '{line}', '12m 40ch', '14m 05ch',
-      night, night + interval '5 hours'
+    select 1, false, 'provisional', n > {count} - 200 or {hours} > 24, '{line}', '12m 40ch', '14m 05ch',
+      night, night + interval '{hours} hours'
     from generate_series(1, {count}) n,
       lateral (select timestamptz '{eve} 01:00Z' + least(n, {count} - 199) * interval '24 hours' as night) at
     order by n;
@@ -104,7 +106,7 @@ def check(token, year):
 
 def check_rename(token):
     # The first ten are on the last nights that Up Main has.
-    run_sql(STORE.format(line="Up Mn", count=2000, eve=date(2039, 12, 31) + timedelta(days=19791)))
+    run_sql(STORE.format(line="Up Mn", count=2000, hours=5, eve=date(2039, 12, 31) + timedelta(days=19791)))
     first = call("/possessions?line=up%20mn&limit=1", None, token)[1]["items"][0]["id"]
     ids = list(range(first, first + 2000))
     nights, is_done = itertools.count(), threading.Event()
@@ -131,6 +133,18 @@ def check_rename(token):
     assert call(f"/possessions/{ids[-1]}", None, token)[1]["clashes_with"] == ids[-200:-100]
 
 
+def check_chain(token):
+    """The first would make a new clash, so all of them stay."""
+    run_sql(STORE.format(line="Up Gds", count=20000, hours=30, eve="2039-12-31"))
+    first = call("/possessions?line=up%20gds&limit=1", None, token)[1]["items"][0]
+    in_the_way = first["plan"] | {"line": "Up Goods", "ends_at": "2040-01-01T02:00:00Z"}
+    assert call("/possessions", in_the_way, token)[0] == 201
+
+    ids = list(range(first["id"], first["id"] + 20000))
+    reply = call("/lines/rename", {"from": "Up Gds", "to": "Up Goods"}, token)
+    assert reply == (200, {"renamed": [], "not_renamed": ids, "pending_changes": []}), str(reply)[:200]
+
+
 if not shutil.which("psql"):
     with open(os.environ["SKIP_FILE"], "w") as reason:
         reason.write("It needs psql, to store the possessions.")
@@ -145,11 +159,12 @@ server = subprocess.Popen([os.environ["PROGRAM"]], env=os.environ | {
 })
 try:
     admin = log_in()
-    run_sql(STORE.format(line="Up Main", count=20000, eve="2039-12-31"))
+    run_sql(STORE.format(line="Up Main", count=20000, hours=5, eve="2039-12-31"))
     check(admin, 2070)
     run_sql("analyze possession")  # Postgres may search another way once it has statistics.
     check(admin, 2071)
     check_rename(admin)
+    check_chain(admin)
 finally:
     server.terminate()
     server.wait()
