@@ -468,3 +468,42 @@ test "when a rename races another change, one of them comes first" {
     }
   })
 }
+
+test "when a rename races a change that would hold one back, a chain of clashes isn't split" {
+  set_time_limit(5m)
+  rival = each(Rival.booking, Rival.proposal)
+  with_chain_of_clashes(() => {
+    planner = log_in("admin")
+    replies = simulate(only: [], () => {
+      tasks.map_index(2, i => if i == 0 { rename(planner) } else { rival.send(planner) })
+    })
+
+    (ours, theirs) = (replies[0], replies[1])
+    expect match theirs.status() {
+      201 => is_renamed(ours, [4], [1, 2, 3])
+      202 => is_renamed(ours, [4], [1, 2, 3], [theirs.int_at("id")])
+      else => theirs.status() == 409 and is_renamed(ours, [1, 2, 3, 4], [])
+    }
+
+    expect listed_ids(planner, "is_clashing=true") == [1, 2, 3]
+  })
+}
+
+test "when a rename races a move into a pending booking's way, it comes first or leaves that" {
+  set_time_limit(5m)
+  with_server(() => {
+    (planner, june) = (log_in("admin"), night_of("2027-06-16", "Up Mn"))
+    x = pending(planner.post("/possessions", june.replace("06-16T01:00", "03-10T01:00")))
+    a = book(planner, "2027-06-17")
+    replies = simulate(only: [], () => {
+      tasks.map_index(2, i => if i == 0 { rename(planner) } else { amend(planner, a, 1, june) })
+    })
+
+    if replies[1].status() == 200 {
+      expect is_renamed(replies[0], [], [a], [x])
+      expect planner.get("/changes/{x}").json_at("clashes_with") == "[{a}]"
+    } else {
+      expect is_renamed(replies[0], [a], [], [x]) and replies[1].text_at("code") == "out_of_date"
+    }
+  })
+}
