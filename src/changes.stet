@@ -125,21 +125,49 @@ pub fn rename(
 ) -> Renamed {
   proved require plans.has_letter_or_digit(line)
 
-  // A possession is renamed just if it's live, not frozen and named otherwise, and has been found
-  // to have no change pending and to make no new clash.
+  // Within one line, just those that one planner could amend are renamed. Between two, it's those
+  // of them that aren't held back.
   claim before scheduler.rename(_, chosen, name, day) {
     name == line
       and last scheduler.today(_) returned day
       and last with_change_pending(_, found.map(it => it.id)) returned waiting
       and last clashes.if_renamed(_, found.map(it => it.id), line) returned blocked
-      and every it in found {
-        chosen.has(it)
-          == (not it.possession.is_canceled
-            and not it.possession.is_frozen_on(day)
-            and it.possession.plan.line != line
-            and not waiting.has(it.id)
-            and not blocked.has(it.id))
+      and last clashes.is_same_line(_, old_line, line) returned is_same
+      and if is_same {
+        every it in found {
+          chosen.has(it) == is_amendable(it, line, day, waiting, blocked)
+        }
+      } else {
+        clashes.hold_back.calls.size == 1
+          and last clashes.hold_back(left, _, _) returned _
+          and chosen == left
       }
+  }
+
+  // They're only held back by the rest of those found, and by the pending changes.
+  claim before clashes.hold_back(leaving, staying, proposed) {
+    last scheduler.today(_) returned day
+      and last with_change_pending(_, found.map(it => it.id)) returned waiting
+      and last clashes.if_renamed(_, found.map(it => it.id), line) returned blocked
+      and last pending_on(_, old_line, line) returned listed
+      and proposed == listed.map(it => it.change.plan)
+      and (every it in staying { found.has(it) and not leaving.has(it) })
+      and every it in found {
+        leaving.has(it) == is_amendable(it, line, day, waiting, blocked)
+      }
+  }
+
+  // No possession leaves its line while it overlaps one that stays, or a change that's pending
+  // there.
+  claim before scheduler.rename(_, chosen, _, _) {
+    clashes.is_same_line(_, old_line, line) returned true
+      or (last pending_on(_, old_line, line) returned listed and every it in chosen {
+        plan = it.possession.plan
+        (every record in listed { not plan.overlaps(record.change.plan) })
+          and every other in found {
+            chosen.has(other) or not plan.overlaps(other.possession.plan)
+          }
+      })
   }
 
   // The reply's `renamed` has just those that were handed over, and `not_renamed` has the rest.
@@ -160,18 +188,16 @@ pub fn rename(
 
   pending = pending_on(edit tx, old_line, line)
   ids = found.map(stored => stored.id)
-  var held_up = Set.of(with_change_pending(edit tx, ids) + clashes.if_renamed(edit tx, ids, line))
+  held_up = Set.of(with_change_pending(edit tx, ids) + clashes.if_renamed(edit tx, ids, line))
   today = scheduler.today(edit tx)
+  var free = found.filter(stored => can_rename(stored, line, today, held_up))
+  var skipped = found.filter(stored => not can_rename(stored, line, today, held_up))
+  prove free.size + skipped.size == found.size
   if not clashes.is_same_line(edit tx, old_line, line) {
-    others = found.filter(stored => can_rename(stored, line, today, held_up))
-    stuck = found.filter(stored => not can_rename(stored, line, today, held_up))
-    staying =
-      pending.map(record => record.change.plan) + stuck.map(stored => stored.possession.plan)
-    held_up.extend(clashes.tied_to(staying, others).map(stored => stored.id))
+    clashes.hold_back(edit free, edit skipped, pending.map(record => record.change.plan))
   }
 
-  free = found.filter(stored => can_rename(stored, line, today, held_up))
-  skipped = found.filter(stored => not can_rename(stored, line, today, held_up))
+  prove every it in found { free.has(it) or skipped.has(it) }
 
   _ = tx.insert_all(
     access.changes(),
@@ -184,9 +210,25 @@ pub fn rename(
   scheduler.rename(edit tx, free, line, today)
   Renamed {
     renamed: free.map(stored => stored.id),
-    not_renamed: skipped.map(stored => stored.id),
+    not_renamed: sorted_ids(skipped),
     pending_changes: pending.map(record => record.id.value),
   }
+}
+
+fn sorted_ids(possessions: [Stored]) -> List<Int> {
+  claim result.size == possessions.size and every it in possessions { result.has(it.id) }
+
+  possessions.map(stored => stored.id).sorted()
+}
+
+// Whether it's live, not frozen and named otherwise, and has been found to have no change pending
+// and to make no new clash.
+spec fn is_amendable(it: Stored, line: Str, day: Day, waiting: [Int], blocked: [Int]) -> Bool {
+  not it.possession.is_canceled
+    and not it.possession.is_frozen_on(day)
+    and it.possession.plan.line != line
+    and not waiting.has(it.id)
+    and not blocked.has(it.id)
 }
 
 fn can_rename(stored: Stored, line: Str, today: Day, held_up: Set<Int>) -> Bool {

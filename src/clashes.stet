@@ -73,27 +73,47 @@ pub fn is_same_line(edit tx: Tx, name: Str, other: Str) -> Bool {
   row.required(tx.one<Bool>("select line_key({name}) = line_key({other})"))
 }
 
-// Those of a line's possessions that would hide a clash if they left it, when these plans stay.
-// That's each that overlaps one of the plans, each that overlaps one of those, and so on.
-pub fn tied_to(staying: [Plan], possessions: [Stored]) -> List<Stored> {
-  var loose = copy possessions, tied = List<Stored>()
-  for plan in staying { tied.append(take_overlapping(edit loose, plan)) }
-
-  var done = 0
-  while done < tied.size {
-    tied.append(take_overlapping(edit loose, tied[done].possession.plan))
-    done += 1
-  }
-
-  tied
+// Whether a possession overlaps any of these plans or possessions.
+spec fn is_tied(it: Stored, proposed: [Plan], others: [Stored]) -> Bool {
+  (any plan in proposed { it.possession.plan.overlaps(plan) })
+    or any other in others { it.possession.plan.overlaps(other.possession.plan) }
 }
 
-fn take_overlapping(edit loose: List<Stored>, plan: Plan) -> List<Stored> {
-  taken = loose.filter(stored => stored.possession.plan.overlaps(plan))
-  if not taken.is_empty() {
-    loose.retain(stored => not stored.possession.plan.overlaps(plan))
+// Keeps on its line each possession that would hide a clash by leaving, whether that's with a plan
+// that's proposed there or with a possession that stays.
+pub fn hold_back(edit leaving: List<Stored>, edit staying: List<Stored>, proposed: [Plan]) {
+  // Possessions only move from one list to the other.
+  claim leaving.size + staying.size == (old leaving).size + (old staying).size
+  claim every it in leaving { (old leaving).has(it) }
+  claim every it in old leaving { leaving.has(it) or staying.has(it) }
+  claim every it in old staying { staying.has(it) }
+
+  // None that's still leaving is tied to the line.
+  claim every it in leaving { not is_tied(it, proposed, staying) }
+
+  // Each is held back by something before it, so two that clash can't just hold each other back.
+  claim every i in (old staying).size..staying.size { is_tied(staying[i], proposed, staying[..i]) }
+
+  for at, plan in proposed {
+    invariant every it in leaving { not is_tied(it, proposed[..at], []) }
+
+    staying.append(take_overlapping(edit leaving, plan))
   }
 
+  var done = 0
+  while done < staying.size {
+    invariant every it in leaving { not is_tied(it, proposed, staying[..done]) }
+
+    staying.append(take_overlapping(edit leaving, staying[done].possession.plan))
+    done += 1
+  }
+}
+
+fn take_overlapping(edit from: List<Stored>, plan: Plan) -> List<Stored> {
+  claim from.size + result.size == (old from).size
+
+  taken = from.filter(it => it.possession.plan.overlaps(plan))
+  if not taken.is_empty() { from.retain(it => not it.possession.plan.overlaps(plan)) }
   taken
 }
 

@@ -69,11 +69,25 @@ pub fn Plan.week(self) -> Week {
   calendar.week_of(calendar.day_at(@starts_at))
 }
 
-// Whether two plans would clash if they were on the same line. Mileages include both ends, and
-// times don't include `ends_at`.
+// Mileages include both ends, and times don't include `ends_at`.
+spec fn Plan.closes(self, chain: Int, moment: Moment) -> Bool {
+  @from_mileage.in_chains() <= chain <= @to_mileage.in_chains() and @starts_at <= moment < @ends_at
+}
+
+// Whether two plans would clash if they were on the same line.
 pub fn Plan.overlaps(self, other: Plan) -> Bool {
-  @starts_at < other.ends_at
+  claim result == any chain: Int {
+    any moment: Moment { @closes(chain, moment) and other.closes(chain, moment) }
+  }
+
+  // If they share any place and time, they share this one.
+  spec lowest = max(@from_mileage.in_chains(), other.from_mileage.in_chains())
+  spec earliest = if @starts_at < other.starts_at { other.starts_at } else { @starts_at }
+  is_overlapping = @starts_at < other.ends_at
     and other.starts_at < @ends_at
     and @from_mileage.in_chains() <= other.to_mileage.in_chains()
     and other.from_mileage.in_chains() <= @to_mileage.in_chains()
+
+  prove if is_overlapping { @closes(lowest, earliest) and other.closes(lowest, earliest) }
+  is_overlapping
 }
