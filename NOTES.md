@@ -1,7 +1,7 @@
 # Notes
 
 ## Open questions
-- **Should a rename propose a change for each frozen possession?** It doesn't: rule 4 outranks the ticket's "every possession", so a frozen one is left as it is and listed in `not_renamed`, and a planner amends it. A proposal would save that typing, but would hold up the possession's other changes until it's decided.
+- **Should an amendment that only changes the line's name be able to end a clash?** It can, and can also take a possession out of a pending change's way, since it can't be told from a real move to another line. That's how a frozen possession gets a new name, so README.md says to sort out its clashes first.
 
 ## What must always hold
 1. A date's railway week starts on the Saturday on or before it.
@@ -43,7 +43,7 @@
 - A pending change holds no track, and its possession keeps its present track until the sign-off. A change that has lapsed still shows what's in its way.
 - Possessions that were stored with a clash keep their notices. An amendment may keep such a clash, and even widen it, but once it has ended it can't be made again.
 - A rename gives its `to`, as typed, to each possession on `from` that isn't canceled, hasn't ended and isn't already spelled so. Each moves on one revision, with the caller as author. Pending changes stay as they were proposed.
-- A rename skips a possession that's frozen, has a change pending, or would make a new clash. Between two lines, it also skips one that's in a pending change's way, or that clashes with one that stays. Those are its `not_renamed`, and nothing is saved or proposed for them.
+- A rename skips a possession that's frozen, has a change pending, or would make a new clash. Between two lines, it also skips one that's in a pending change's way, or that clashes with one that stays. Those are its `not_renamed`, and nothing is saved or proposed for them, even a frozen one.
 - A possession that has ended is in none of a rename's lists, even if it clashes with one that's in `not_renamed`.
 - A rename issues no notice of its own. One that's already overdue goes first, with the old name, as it does before any change.
 - The `line` filter takes a name with no letter or digit, so that a stored one can be found. A name that's empty, all spaces, too long or has a control character is a bad value, as is any other filter of possessions that's empty.

@@ -12,6 +12,8 @@
 ### For the owner to decide
 These follow README.md and NOTES.md, but could hurt a user. I saw each one. The first four leave track double booked, with nothing in `GET /possessions?is_clashing=true`.
 
+*The ticket "Five faults" has since fixed 1, 2 and 3.*
+
 1. **A rename can hide a double booking that was showing.** A and B were stored with a clash on `Up Mn`, and A has a change pending. The rename gives `renamed` [B] and `not_renamed` [A], and neither shows a clash any more. Once A's change is withdrawn, a second rename still skips A, and doesn't say why. Should both stay behind if one has to?
 2. **A rename can let through a sign-off that was refused as a clash.** A move of A to 16 June is pending on `Up Mn`, and B is then booked there for that night. The sign-off gives 409 `clash`. After the rename, B is on `Up Main`, the change's `clashes_with` is empty, and the sign-off gives 200. Should a rename skip a possession that's in a pending change's way?
 3. **A rename's reply doesn't mention a pending booking on the old name.** With one pending for 14 January on `Up Mn`, `not_renamed` is empty, so the job looks finished. It's then signed off on `Up Mn`, and the same track and night can be booked and signed off on `Up Main` too. Should the reply list such changes?
@@ -33,6 +35,8 @@ In a scratch copy, I made the scheduler drop every notice that falls due, and ma
 
 ### For the owner to decide
 None of these breaks SPEC.md, README.md or NOTES.md, but each could hurt a user. I saw each one, and the worst come first.
+
+*The ticket "Five faults" has since fixed 1 and 2.*
 
 1. **One planner can stop a signed-off change from ever reaching readers.** Ann's cancellation is signed off, and the relay refuses its reissue with `550 5.4.5 Daily sending quota exceeded`. Ann dismisses that notice, which gives 204. It leaves the `refused` list, and both resending it and canceling again give 409, so readers' last word is that the line closes. Should dismissing a possession's latest notice be refused when it's known not to have gone?
 2. **Readers can have the wrong line and night for four weeks.** On 9 January a confirmed notice says `Up Main` on Friday 26 February. That day it's amended to `Down Goods` on Saturday 20 February, which is the same railway week. Nothing is mailed until the final notice on 6 February, though a move of one day into the next week is reissued at once. Should a new line or day be reissued too?
