@@ -46,7 +46,8 @@ fn notices() -> List<Text> {
   column("select stage || ' ' || due_on from notice order by id")
 }
 
-// The notices that a change sets off, by NOTES.md. `before` has those that have been issued.
+// The notices that a change sets off, by README.md and NOTES.md. `before` has those that have been
+// issued.
 fn Model.set_off_by(
   self,
   date: Date,
