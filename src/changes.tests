@@ -1,8 +1,8 @@
 import tasks
 import server/scenarios { becomes_true, checkpoint, consistently, last_as_reply, wait }
 import ./scenes {
-  add_planner, amend, ann_and_bo, between, book, booked, cancel, during, is_renamed, log_in, mailed,
-  night_of, notices_of, plan_on, skip_to, with_server,
+  add_planner, amend, ann_and_bo, between, book, booked, cancel, during, is_conflict, is_renamed,
+  log_in, mailed, night_of, notices_of, plan_on, skip_to, with_server,
 }
 
 with scenarios
@@ -116,6 +116,26 @@ test "a change that changes nothing, or is to no possession, is refused" {
     expect amend(planner, id, revision: 1, plan_on("2027-06-16")).contains("unchanged")
     expect amend(planner, id + 1, revision: 1, plan_on("2027-06-17")).status() == 404
     expect planner.get("/changes").int_at("items.size") == 1
+  })
+}
+
+test "the same plan written another way is no change, but a line in other capitals is one" {
+  with_server(() => {
+    (ann, _) = ann_and_bo()
+    march = night_of("2027-03-10", "Up Mn")
+    (since, a) = (checkpoint(), booked(ann, march))
+    rewritten = between(march, "12m 40ch", "14m 5ch")
+      .replace("01:00:00Z", "02:00:00+01:00")
+      .replace("06:00:00Z", "07:00:00+01:00")
+    expect is_conflict(amend(ann, a, revision: 1, rewritten), "unchanged")
+
+    respelled = amend(ann, a, revision: 1, night_of("2027-03-10", "UP MN"))
+    expect respelled.status() == 200 and respelled.int_at("revision") == 2
+    wait(1m)
+    expect mailed(since) == [
+      "Possession {a}: provisional notice, version 1 (Up Mn)",
+      "Possession {a}: provisional notice, version 2 (UP MN)",
+    ]
   })
 }
 

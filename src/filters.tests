@@ -84,3 +84,14 @@ test "a filter's bad value is refused by the filter's name" {
     }
   })
 }
+
+test "a name that isn't a filter's is ignored" {
+  with_server(() => {
+    (ann, _) = ann_and_bo()
+    a = booked(ann, night_of("2027-06-16", "Up Mn"))
+    b = booked(ann, night_of("2027-06-17", "Up Mn"))
+    expect cancel(ann, a, revision: 1).status() == 200
+    expect listed_ids(ann, "is_canceled=false") == [b]
+    expect listed_ids(ann, "is_cancelled=false") == [a, b]
+  })
+}

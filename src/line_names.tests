@@ -1,16 +1,14 @@
 // Which names a line may be given.
 import server/scenarios { Reply, becomes_true, checkpoint }
 import ./scenes {
-  add_planner, amend, book, cancel, execute_together, id_of, log_in, mailed, plan_on, skip_to,
-  with_server,
+  add_planner, amend, ann_and_bo, blames, book, booked, cancel, execute_together, id_of, log_in,
+  mailed, night_of, plan_on, skip_to, with_server,
 }
 
 with scenarios
 
 fn blames_line(reply: Reply) -> Bool {
-  reply.status() == 400
-    and reply.text_at("field") == "line"
-    and reply.text_at("error") == "line: needs one of A to Z, a to z or 0 to 9"
+  blames(reply, "line") and reply.text_at("error") == "line: needs one of A to Z, a to z or 0 to 9"
 }
 
 test "a line can't be booked or renamed with no letter or digit" {
@@ -26,6 +24,17 @@ test "a line can't be booked or renamed with no letter or digit" {
       expect planner.post("/possessions", plan_on("2027-05-20", name)).status() == 201
       expect amend(planner, id, revision: index + 1, plan_on("2027-05-19", name)).status() == 200
     }
+  })
+}
+
+test "an amendment blames a long name on `plan.line`, and checks for a letter before its id" {
+  with_server(() => {
+    (ann, _) = ann_and_bo()
+    a = booked(ann, night_of("2027-06-16", "Up Mn"))
+    too_long = night_of("2027-06-16", "x".repeat(201))
+    expect blames(ann.post("/possessions", too_long), "line")
+    expect blames(amend(ann, a, revision: 1, too_long), "plan.line")
+    expect blames_line(amend(ann, 999_999, revision: 1, night_of("2027-06-16", "-")))
   })
 }
 

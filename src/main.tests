@@ -274,3 +274,17 @@ test "a stranger can't see or change anything" {
     }
   })
 }
+
+test "a change or a notice that doesn't exist can't be decided or settled" {
+  with_server(() => {
+    planner = log_in("admin")
+    for path in [
+      "/changes/999999/sign-off",
+      "/changes/999999/reject",
+      "/notices/999999/resend",
+      "/notices/999999/dismiss",
+    ] {
+      expect planner.post(path, "").status() == 404
+    }
+  })
+}

@@ -1,6 +1,9 @@
 import tasks
 import server/scenarios { TestClient, becomes_true, checkpoint, set_peer, wait }
-import ./scenes { book, log_in, mailed, skip_to, with_server }
+import ./scenes {
+  amend, ann_and_bo, book, booked, cancel, is_conflict, is_renamed, log_in, mailed, night_of,
+  rename, skip_to, with_server,
+}
 
 with scenarios
 
@@ -44,5 +47,46 @@ test "a refused notice doesn't hold up the next, and can't be resent after it" {
     expect planner.post("/notices/1/resend", "").contains("superseded")
     expect planner.post("/notices/1/dismiss", "").status() == 204
     expect planner.get("/notices?status=refused").int_at("items.size") == 0
+  })
+}
+
+test "a rename doesn't replace a refused notice, which is resent with the old name" {
+  with_server(() => {
+    (ann, bo) = ann_and_bo()
+    set_peer("smtp", :status(550))
+    a = booked(ann, night_of("2027-03-10", "Up Mn"))
+    expect first_notice_becomes(ann, "refused")
+
+    since = checkpoint()
+    set_peer("smtp", :ok)
+    expect is_renamed(rename(bo), [a], [])
+    expect is_conflict(ann.post("/notices/1/dismiss", ""), "must_resend")
+    expect ann.post("/notices/1/resend", "").status() == 204
+    resent = "Possession {a}: provisional notice, version 1 (Up Mn)"
+    expect becomes_true(5s, () => mailed(since) == [resent])
+
+    expect cancel(ann, a, revision: 2).status() == 200
+    canceled = "CANCELED Possession {a}: provisional notice, version 2 (Up Main)"
+    expect becomes_true(5s, () => mailed(since) == [resent, canceled])
+  })
+}
+
+test "an unconfirmed notice that a later one has replaced can only be dismissed, and only once" {
+  with_server(() => {
+    (ann, _) = ann_and_bo()
+    set_peer("smtp", :drop)
+    a = booked(ann, night_of("2027-03-10", "Up Mn"))
+    expect first_notice_becomes(ann, "unconfirmed")
+
+    set_peer("smtp", :ok)
+    expect amend(ann, a, revision: 1, night_of("2027-03-11", "Up Mn")).status() == 200
+    expect becomes_true(1m, () => ann.get("/notices/2").text_at("status") == "sent")
+    expect ann.get("/notices/2").int_at("version") == 2
+
+    expect is_conflict(ann.post("/notices/1/resend", ""), "superseded")
+    expect ann.post("/notices/1/dismiss", "").status() == 204
+    for action in ["resend", "dismiss"] {
+      expect is_conflict(ann.post("/notices/1/{action}", ""), "nothing_to_settle")
+    }
   })
 }

@@ -3,9 +3,9 @@ import tasks
 import time { Date }
 import server/scenarios { Reply, TestClient, anonymous, becomes_true, checkpoint, wait }
 import ./scenes {
-  add_planner, amend, ann_and_bo, between, booked, cancel, during, id_of, is_clash, is_renamed,
-  listed_ids, log_in, mailed, night_of, notices_of, rename, saved_rows, sign_off, skip_to,
-  stall_scheduler, with_earlier_bookings, with_server,
+  add_planner, amend, ann_and_bo, between, blames, booked, cancel, during, id_of, is_clash,
+  is_renamed, listed_ids, log_in, mailed, night_of, notices_of, rename, saved_rows, sign_off,
+  skip_to, stall_scheduler, with_earlier_bookings, with_server,
 }
 
 with scenarios
@@ -18,10 +18,6 @@ fn book(planner: TestClient, day: Str, line: Str = "Up Mn") -> Int {
 fn line_and_revision(planner: TestClient, id: Int) -> Text {
   shown = planner.get("/possessions/{id}")
   "{shown.text_at("plan.line")} {shown.int_at("revision")}"
-}
-
-fn blames(reply: Reply, field: Str) -> Bool {
-  reply.status() == 400 and reply.text_at("field") == field
 }
 
 test "a rename amends each possession on the line, however it's spelled, and no other" {
@@ -245,6 +241,17 @@ test "a rename lists a pending booking on the old name, even once it has lapsed"
   })
 }
 
+test "a pending move holds its possession back, but is listed by the line that it proposes" {
+  with_server(() => {
+    (ann, bo) = ann_and_bo()
+    a = book(ann, "2027-06-16")
+    x = pending(amend(ann, a, revision: 1, night_of("2027-01-13", "Down Mn")))
+    _ = pending(ann.post("/possessions", night_of("2027-01-14", "Up Main")))
+    expect is_renamed(rename(bo), [], [a], [])
+    expect is_renamed(rename(bo, "Down Mn", "Down Main"), [], [], [x])
+  })
+}
+
 test "a rename lists every pending change, even more than a page" {
   set_time_limit(120s)
   with_server(() => {
@@ -397,6 +404,15 @@ test "all that clashes with a frozen possession stays on its line, though only 1
 
   with_earlier_bookings(plans, () => {
     expect is_renamed(rename(log_in("admin")), [124], List.filled_by(123, i => i + 1))
+  })
+}
+
+test "a possession that has ended isn't listed, though it clashes with one that's under way" {
+  ended = night_of("2027-01-06", "Up Mn")
+  with_earlier_bookings([ended, ended.replace("01-06T06:00", "01-08T06:00")], () => {
+    bo = add_planner("bo")
+    expect is_renamed(rename(bo), [], [2])
+    expect listed_ids(bo, "is_clashing=true") == [1, 2]
   })
 }
 

@@ -229,10 +229,16 @@ pub fn booked(planner: TestClient, plan: Str) -> Int {
   reply.int_at("id")
 }
 
+pub fn is_conflict(reply: Reply, code: Str) -> Bool {
+  reply.status() == 409 and reply.text_at("code") == code
+}
+
+pub fn blames(reply: Reply, field: Str) -> Bool {
+  reply.status() == 400 and reply.text_at("field") == field
+}
+
 pub fn is_clash(reply: Reply, ids: [Int]) -> Bool {
-  reply.status() == 409
-    and reply.text_at("code") == "clash"
-    and reply.json_at("clashes_with") == json.encode(ids)
+  is_conflict(reply, "clash") and reply.json_at("clashes_with") == json.encode(ids)
 }
 
 // A plan from `night_of`, with other mileages or other times of day.

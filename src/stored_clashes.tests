@@ -3,8 +3,8 @@ import json
 import tasks
 import server/scenarios { TestClient, becomes_true, checkpoint }
 import ./scenes {
-  add_planner, amend, between, cancel, during, execute, is_clash, listed_ids, log_in, mailed,
-  night_of, sign_off, skip_to, with_earlier_bookings,
+  add_planner, amend, between, cancel, during, execute, is_clash, is_renamed, listed_ids, log_in,
+  mailed, night_of, rename, sign_off, skip_to, with_earlier_bookings,
 }
 
 with scenarios
@@ -51,6 +51,19 @@ test "a possession that clashes can be canceled, which ends the clash" {
     expect canceled.status() == 200 and canceled.json_at("clashes_with") == "[]"
     expect clashes_of(planner, 1) == "[]"
     expect listed_ids(planner, "is_clashing=false") == [1, 2, 3]
+  })
+}
+
+test "an amendment of only the line's name is a move like any other, and may end a clash" {
+  june = night_of("2027-06-16", "Up Mn")
+  with_earlier_bookings([june, june], () => {
+    (ann, bo) = (add_planner("ann"), add_planner("bo"))
+    moved = amend(ann, 1, revision: 1, night_of("2027-06-16", "Up Main"))
+    expect moved.status() == 200 and moved.json_at("clashes_with") == "[]"
+    expect listed_ids(ann, "is_clashing=true").is_empty()
+
+    expect is_clash(amend(ann, 1, revision: 2, june), [2])
+    expect is_renamed(rename(bo), [], [2])
   })
 }
 
