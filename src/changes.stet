@@ -14,7 +14,6 @@ import ./access { Changes }
 import ./calendar { Day }
 import ./clashes
 import ./lifecycle { Change, Possession, Refusal }
-import ./plans { LineName }
 import ./scheduler { Stored }
 
 pub fn add_routes(edit router: http.Router<Text>) {
@@ -107,153 +106,6 @@ fn add_record(edit tx: Tx, possession_id: Int?, change: Change, status: Status) 
       {plan.line}, {plan.from_mileage}, {plan.to_mileage}, {plan.starts_at}, {plan.ends_at})
     returning *
     """))
-}
-
-pub data Renamed is Json { renamed: List<Int>, not_renamed: List<Int>, pending_changes: List<Int> }
-
-data NewRecord is Row { possession_id: Int, status: Status, change: Change }
-
-// Gives a line's name to each of these possessions that one planner could amend to have it, unless
-// that would hide a clash. It takes a few statements however many there are, since a transaction
-// that lasts for seconds can lose to other planners' changes every time that it's tried.
-pub fn rename(
-  edit tx: Tx,
-  found: [Stored],
-  old_line: Str,
-  line: LineName,
-  author_id: Str,
-) -> Renamed {
-  proved require plans.has_letter_or_digit(line)
-
-  // Within one line, just those that one planner could amend are renamed. Between two, it's those
-  // of them that aren't held back.
-  claim before scheduler.rename(_, chosen, name, day) {
-    name == line
-      and last scheduler.today(_) returned day
-      and last with_change_pending(_, found.map(it => it.id)) returned waiting
-      and last clashes.if_renamed(_, found.map(it => it.id), line) returned blocked
-      and last clashes.is_same_line(_, old_line, line) returned is_same
-      and if is_same {
-        every it in found {
-          chosen.has(it) == is_amendable(it, line, day, waiting, blocked)
-        }
-      } else {
-        clashes.hold_back.calls.size == 1
-          and last clashes.hold_back(left, _, _) returned _
-          and chosen == left
-      }
-  }
-
-  // They're only held back by the rest of those found, and by the pending changes.
-  claim before clashes.hold_back(leaving, staying, proposed) {
-    last scheduler.today(_) returned day
-      and last with_change_pending(_, found.map(it => it.id)) returned waiting
-      and last clashes.if_renamed(_, found.map(it => it.id), line) returned blocked
-      and last pending_on(_, old_line, line) returned listed
-      and proposed == listed.map(it => it.change.plan)
-      and (every it in staying { found.has(it) and not leaving.has(it) })
-      and every it in found {
-        leaving.has(it) == is_amendable(it, line, day, waiting, blocked)
-      }
-  }
-
-  // No possession leaves its line while it overlaps one that stays, or a change that's pending
-  // there.
-  claim before scheduler.rename(_, chosen, _, _) {
-    clashes.is_same_line(_, old_line, line) returned true
-      or (last pending_on(_, old_line, line) returned listed and every it in chosen {
-        plan = it.possession.plan
-        (every record in listed { not plan.overlaps(record.change.plan) })
-          and every other in found {
-            chosen.has(other) or not plan.overlaps(other.possession.plan)
-          }
-      })
-  }
-
-  // The reply's `renamed` has just those that were handed over, and `not_renamed` has the rest.
-  claim if succeeds {
-    scheduler.rename.calls.size == 1
-      and last scheduler.rename(_, chosen, _, _) returned _
-      and result.renamed == chosen.map(it => it.id)
-      and chosen.size + result.not_renamed.size == found.size
-      and (every it in chosen { found.has(it) })
-      and every it in found { chosen.has(it) or result.not_renamed.has(it.id) }
-  }
-
-  // Its `pending_changes` has every change that was found to bring the old name back.
-  claim if succeeds {
-    last pending_on(_, old_line, line) returned listed
-      and result.pending_changes == listed.map(it => it.id.value)
-  }
-
-  pending = pending_on(edit tx, old_line, line)
-  ids = found.map(stored => stored.id)
-  held_up = Set.of(with_change_pending(edit tx, ids) + clashes.if_renamed(edit tx, ids, line))
-  today = scheduler.today(edit tx)
-  var free = found.filter(stored => can_rename(stored, line, today, held_up))
-  var skipped = found.filter(stored => not can_rename(stored, line, today, held_up))
-  prove free.size + skipped.size == found.size
-  if not clashes.is_same_line(edit tx, old_line, line) {
-    clashes.hold_back(edit free, edit skipped, pending.map(record => record.change.plan))
-  }
-
-  prove every it in found { free.has(it) or skipped.has(it) }
-
-  _ = tx.insert_all(
-    access.changes(),
-    free.map(stored => {
-      change = stored.possession.renaming(line, author_id)
-      NewRecord { possession_id: stored.id, status: :saved, change }
-    }),
-  )
-
-  scheduler.rename(edit tx, free, line, today)
-  Renamed {
-    renamed: free.map(stored => stored.id),
-    not_renamed: sorted_ids(skipped),
-    pending_changes: pending.map(record => record.id.value),
-  }
-}
-
-fn sorted_ids(possessions: [Stored]) -> List<Int> {
-  claim result.size == possessions.size and every it in possessions { result.has(it.id) }
-
-  possessions.map(stored => stored.id).sorted()
-}
-
-// Whether it's live, not frozen and named otherwise, and has been found to have no change pending
-// and to make no new clash.
-spec fn is_amendable(it: Stored, line: Str, day: Day, waiting: [Int], blocked: [Int]) -> Bool {
-  not it.possession.is_canceled
-    and not it.possession.is_frozen_on(day)
-    and it.possession.plan.line != line
-    and not waiting.has(it.id)
-    and not blocked.has(it.id)
-}
-
-fn can_rename(stored: Stored, line: Str, today: Day, held_up: Set<Int>) -> Bool {
-  possession = stored.possession
-  not (possession.is_canceled
-    or possession.is_frozen_on(today)
-    or possession.plan.line == line
-    or held_up.has(stored.id))
-}
-
-fn with_change_pending(edit tx: Tx, possession_ids: [Int]) -> List<Int> {
-  tx.all<Int>("""
-    select possession_id from {access.changes()}
-    where possession_id = any({possession_ids}) and status = 'pending'
-    """)
-}
-
-// The pending bookings and amendments that propose a line, in any spelling but one.
-fn pending_on(edit tx: Tx, line: Str, except_spelled: Str) -> List<Record> {
-  tx.all<Record>("""
-    select * from {access.changes()}
-    where status = 'pending' and not is_canceled
-      and line_key(line) = line_key({line}) and line <> {except_spelled}
-    order by id
-    """)
 }
 
 fn sign_off(signer: SignedIn<Text>, edit tx: Tx, id: Int) -> View {

@@ -57,66 +57,6 @@ pub fn in_the_way(edit tx: Tx, possession_id: Int?, change: Change) -> List<Int>
   lowest_ids(edit tx, others)
 }
 
-// Those of these possessions that would make a new clash if they took this name. They're all on one
-// line, so none of them gains a clash with another. This search is by the GiST index, and it's the
-// trigger no_new_clash that has Postgres notice a race.
-pub fn if_renamed(edit tx: Tx, ids: [Int], line: Str) -> List<Int> {
-  tx.all<Int>("""
-    select it.id from {access.possessions()} it
-    where it.id = any({ids}) and line_key(it.line) <> line_key({line})
-      and exists (select clashing_with(
-        jsonb_populate_record(null::possession, to_jsonb(it.*) || jsonb_build_object('line', {line}::text))))
-    """)
-}
-
-pub fn is_same_line(edit tx: Tx, name: Str, other: Str) -> Bool {
-  row.required(tx.one<Bool>("select line_key({name}) = line_key({other})"))
-}
-
-// Whether a possession overlaps any of these plans or possessions.
-spec fn is_tied(it: Stored, proposed: [Plan], others: [Stored]) -> Bool {
-  (any plan in proposed { it.possession.plan.overlaps(plan) })
-    or any other in others { it.possession.plan.overlaps(other.possession.plan) }
-}
-
-// Keeps on its line each possession that would hide a clash by leaving, whether that's with a plan
-// that's proposed there or with a possession that stays.
-pub fn hold_back(edit leaving: List<Stored>, edit staying: List<Stored>, proposed: [Plan]) {
-  // Possessions only move from one list to the other.
-  claim leaving.size + staying.size == (old leaving).size + (old staying).size
-  claim every it in leaving { (old leaving).has(it) }
-  claim every it in old leaving { leaving.has(it) or staying.has(it) }
-  claim every it in old staying { staying.has(it) }
-
-  // None that's still leaving is tied to the line.
-  claim every it in leaving { not is_tied(it, proposed, staying) }
-
-  // Each is held back by something before it, so two that clash can't just hold each other back.
-  claim every i in (old staying).size..staying.size { is_tied(staying[i], proposed, staying[..i]) }
-
-  for at, plan in proposed {
-    invariant every it in leaving { not is_tied(it, proposed[..at], []) }
-
-    staying.append(take_overlapping(edit leaving, plan))
-  }
-
-  var done = 0
-  while done < staying.size {
-    invariant every it in leaving { not is_tied(it, proposed, staying[..done]) }
-
-    staying.append(take_overlapping(edit leaving, staying[done].possession.plan))
-    done += 1
-  }
-}
-
-fn take_overlapping(edit from: List<Stored>, plan: Plan) -> List<Stored> {
-  claim from.size + result.size == (old from).size
-
-  taken = from.filter(it => it.possession.plan.overlaps(plan))
-  if not taken.is_empty() { from.retain(it => not it.possession.plan.overlaps(plan)) }
-  taken
-}
-
 const attachment: Str = "clash"
 
 data Refusal is Json { error: Text, code: Text, clashes_with: List<Int> }

@@ -16,15 +16,17 @@ import ./delivery
 import ./mailer { Mailer }
 import ./notices
 import ./possessions
+import ./renames
 import ./scheduler
 
 // A notice is only issued together with the possession that the rules in lifecycle.stet left.
 claim never uses notices.issue except [scheduler.save]
 claim never uses scheduler.save except [scheduler.issue_due, scheduler.apply]
+claim never uses scheduler.issue_due except [scheduler.wake, scheduler.apply, renames.save_renamed]
 
 // A change is only made by the functions that check it for a clash.
 claim never uses scheduler.apply except [changes.submit, changes.sign_off]
-claim never uses scheduler.rename except [changes.rename]
+claim never uses renames.save_renamed except [renames.rename_found]
 
 // A notice is only mailed by the function that checks its status first.
 claim never uses Mailer.send except [delivery.try_to_send]
@@ -35,6 +37,7 @@ fn add_routes(edit router: http.Router<Text>, outgoing: Mailer) {
   accounts.add_routes(edit router)
   possessions.add_routes(edit router)
   changes.add_routes(edit router)
+  renames.add_routes(edit router)
   notices.add_routes(edit router)
   router.background(scheduler.run)
   router.background(() => delivery.run(outgoing))

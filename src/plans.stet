@@ -1,4 +1,5 @@
 // What a planner records about a possession: its line, mileages and times.
+import error
 import json { Json }
 import sql { Row }
 import ./calendar { Week }
@@ -44,6 +45,15 @@ pub type LineName = Text where is_line_name(it), "must be one line of 1 to 200 c
 pub fn has_letter_or_digit(name: Str) -> Bool {
   name.bytes.any(byte => byte is 'A'..='Z' | 'a'..='z' | '0'..='9')
 }
+
+pub fn check_line(name: Str, field: Literal) {
+  if not has_letter_or_digit(name) {
+    fail error.with_field(error.bad_request("needs one of A to Z, a to z or 0 to 9"), field)
+  }
+}
+
+// A name to search for. It needs no letter or digit, since a stored name may have none.
+pub type SoughtLine = LineName where not it.trim_chars(" ").is_empty(), "must have more than spaces"
 
 // From 1970 to 9998, so that every day that's worked out from it is a date too.
 pub type PlanTime = Moment where 0 <= it.ms() < 253_370_764_800_000, "must be from 1970 to 9998"

@@ -13,7 +13,7 @@ import ./calendar { Day, Stage }
 import ./changes
 import ./clashes { Listed }
 import ./lifecycle { Change }
-import ./plans { LineName, Plan }
+import ./plans { Plan, SoughtLine }
 import ./scheduler { Stored }
 
 pub fn add_routes(edit router: http.Router<Text>) {
@@ -22,9 +22,6 @@ pub fn add_routes(edit router: http.Router<Text>) {
   router.change("POST /possessions/:id/cancel", cancel)
   router.query("GET /possessions", list)
   router.query("GET /possessions/:id", show)
-
-  // A rename may compare most pairs of a line's possessions, and a transaction can't yield.
-  router.with(http.Options { cpu: 10s }, group => group.change("POST /lines/rename", rename))
 }
 
 data DueDays is Json { provisional: Date, confirmed: Date, final: Date }
@@ -93,14 +90,8 @@ fn submit(edit tx: Tx, found: Stored?, change: Change) -> Answer {
   }
 }
 
-fn check_line(name: Str, field: Literal) {
-  if not plans.has_letter_or_digit(name) {
-    fail error.with_field(error.bad_request("needs one of A to Z, a to z or 0 to 9"), field)
-  }
-}
-
 fn book(planner: SignedIn<Text>, edit tx: Tx, plan: Plan) -> Answer {
-  check_line(plan.line, "line")
+  plans.check_line(plan.line, "line")
   change = Change { revision: 1, plan, is_canceled: false, author_id: planner.id }
   submit(edit tx, none, change)
 }
@@ -111,7 +102,8 @@ type Seen = Int where 1 <= it <= 1_000_000_000
 data Amendment is Json { revision: Seen, plan: Plan }
 
 fn amend(planner: SignedIn<Text>, edit tx: Tx, id: Int, wanted: Amendment) -> Answer {
-  check_line(wanted.plan.line, "line")  // It isn't called `plan.line`, though it's inside `plan`.
+  // It isn't called `plan.line`, though it's inside `plan`.
+  plans.check_line(wanted.plan.line, "line")
   stored = error.found(tx.find_for_update<Stored>(access.possessions(), id))
   change = Change {
     revision: wanted.revision + 1,
@@ -136,9 +128,6 @@ fn cancel(planner: SignedIn<Text>, edit tx: Tx, id: Int, wanted: Cancellation) -
 
   submit(edit tx, stored, change)
 }
-
-// It needs no letter or digit, since a stored name may have none.
-type SoughtLine = LineName where not it.trim_chars(" ").is_empty(), "must have more than spaces"
 
 type SoughtDate = Date where 1970 <= it.year <= 9998, "must be from 1970 to 9998"
 
@@ -187,17 +176,3 @@ fn list(_: SignedIn<Text>, edit tx: Tx, filter: Filter, paging: owned.Wanted<100
 }
 
 fn show(_: SignedIn<Text>, edit tx: Tx, id: Int) -> View { find_view(edit tx, id) }
-
-data Renaming is Json { from: SoughtLine, to: LineName }
-
-fn rename(planner: SignedIn<Text>, edit tx: Tx, wanted: Renaming) -> changes.Renamed {
-  check_line(wanted.to, "to")
-  found = tx.all<Stored>("""
-    select * from {access.possessions()}
-    where line_key(line) = line_key({wanted.from}) and line <> {wanted.to}
-      and not is_canceled and ends_at > now()
-    order by id + 0 for update
-    """)
-
-  changes.rename(edit tx, found, wanted.from, wanted.to, planner.id)
-}

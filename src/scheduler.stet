@@ -28,7 +28,7 @@ pub fn add(edit tx: Tx, possession: Possession) -> Stored {
 
 // The notices are saved in the same transaction as the record that they've been issued, so running
 // this again issues nothing twice.
-fn issue_due(edit tx: Tx, stored: Stored, day: Day) -> Stored {
+pub fn issue_due(edit tx: Tx, stored: Stored, day: Day) -> Stored {
   claim if succeeds {
     result.id == stored.id and not result.possession.is_behind(day)
   }
@@ -81,27 +81,6 @@ pub fn apply(
   var possession = copy stored.possession
   issues = possession.apply(change, signer, day)
   save(edit tx, stored, possession, issues, change_id)
-}
-
-// Moves each on to a revision with the new name, but unlike `apply`, reissues nothing. It's one
-// statement, so two that clash are never on different lines.
-pub fn rename(edit tx: Tx, found: [Stored], line: Str, day: Day) {
-  // Nobody signs off a rename, so it never touches a frozen possession.
-  proved require every stored in found {
-    not stored.possession.is_canceled and not stored.possession.is_frozen_on(day)
-  }
-
-  // It overtakes no notice that's due.
-  claim before Tx.execute(_, _) {
-    every stored in found { issue_due(_, stored, day) returned _ }
-  }
-
-  for stored in found { _ = issue_due(edit tx, stored, day) }
-
-  ids = found.map(stored => stored.id)
-  tx.execute(
-    "update {access.possessions()} set line = {line}, revision = revision + 1 where id = any({ids})"
-  )
 }
 
 fn save(
