@@ -22,11 +22,11 @@ import ./scheduler
 // A notice is only issued together with the possession that the rules in lifecycle.stet left.
 claim never uses notices.issue except [scheduler.save]
 claim never uses scheduler.save except [scheduler.issue_due, scheduler.apply]
-claim never uses scheduler.issue_due except [scheduler.wake, scheduler.apply, renames.save_renamed]
+claim never uses scheduler.issue_due except [scheduler.wake, scheduler.apply, renames.save]
 
 // A change is only made by the functions that check it for a clash.
 claim never uses scheduler.apply except [changes.submit, changes.sign_off]
-claim never uses renames.save_renamed except [renames.rename_found]
+claim never uses renames.save except [renames.rename_line]
 
 // A notice is only mailed by the function that checks its status first.
 claim never uses Mailer.send except [delivery.try_to_send]
