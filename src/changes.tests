@@ -1,8 +1,8 @@
 import tasks
 import server/scenarios { becomes_true, checkpoint, consistently, last_as_reply, wait }
 import ./scenes {
-  add_planner, amend, ann_and_bo, between, book, booked, cancel, during, is_conflict, is_renamed,
-  log_in, mailed, night_of, notices_of, plan_on, skip_to, with_server,
+  add_planner, amend, ann_and_bo, book, booked, cancel, is_conflict, is_renamed, log_in, mailed,
+  night_of, notices_of, skip_to, with_server,
 }
 
 with scenarios
@@ -11,7 +11,7 @@ test "before the freeze a change is saved at once, and the next notice carries i
   with_server(() => {
     (planner, since) = (log_in("admin"), checkpoint())
     id = book(planner, "2027-06-16")
-    amended = amend(planner, id, revision: 1, plan_on("2027-06-17", "Down Main"))
+    amended = amend(planner, id, revision: 1, night_of("2027-06-17", "Down Main"))
     expect amended.status() == 200 and amended.int_at("revision") == 2
 
     history = planner.get("/changes?possession_id={id}")
@@ -41,7 +41,7 @@ test "each amendment within the week reissues the furthest notice, and the next 
     mail = last_as_reply(since.outgoing_calls("MAIL")).body
     expect mail.contains("Sat 2027-02-20 01:00 GMT") and mail.contains("Sat 2027-02-20 06:00 GMT")
 
-    expect amend(planner, a, revision: 2, during(moved, "01:00", "07:00")).status() == 200
+    expect amend(planner, a, revision: 2, moved.during("01:00", "07:00")).status() == 200
     expect is_renamed(scenes.rename(log_in("bo"), "Down Goods", "Down Relief"), [a], [])
     skip_to("2027-02-05T23:59:00Z")
     wait(5s)
@@ -71,7 +71,7 @@ test "an amendment is reissued only if there's been a notice, and once even if i
     expect last_as_reply(since.outgoing_calls("MAIL")).body.contains("Thu 2027-06-17")
 
     retrying = log_in("ann").with_header("idempotency-key", "one-chain-more")
-    longer = between(moved, "12m 40ch", "14m 06ch")
+    longer = moved.between("12m 40ch", "14m 06ch")
     for _ in 0..2 {
       expect amend(retrying, a, revision: 2, longer).status() == 200
     }
@@ -103,7 +103,7 @@ test "a cancellation is mailed to those who've had a notice, and is the end of i
       ],
     )
 
-    expect amend(planner, id, revision: 2, plan_on("2027-09-01")).contains(`"canceled"`)
+    expect amend(planner, id, revision: 2, night_of("2027-09-01")).contains(`"canceled"`)
     skip_to("2027-05-15T00:00:00Z")
     expect consistently(3s, () => notices_of(id).size == 2)
   })
@@ -113,8 +113,8 @@ test "a change that changes nothing, or is to no possession, is refused" {
   with_server(() => {
     planner = log_in("admin")
     id = book(planner, "2027-06-16")
-    expect amend(planner, id, revision: 1, plan_on("2027-06-16")).contains("unchanged")
-    expect amend(planner, id + 1, revision: 1, plan_on("2027-06-17")).status() == 404
+    expect amend(planner, id, revision: 1, night_of("2027-06-16")).contains("unchanged")
+    expect amend(planner, id + 1, revision: 1, night_of("2027-06-17")).status() == 404
     expect planner.get("/changes").int_at("items.size") == 1
   })
 }
@@ -124,9 +124,9 @@ test "the same plan written another way is no change, but a line in other capita
     (ann, _) = ann_and_bo()
     march = night_of("2027-03-10", "Up Mn")
     (since, a) = (checkpoint(), booked(ann, march))
-    rewritten = between(march, "12m 40ch", "14m 5ch")
-      .replace("01:00:00Z", "02:00:00+01:00")
-      .replace("06:00:00Z", "07:00:00+01:00")
+    rewritten = march.between("12m 40ch", "14m 5ch")
+      .starting("2027-03-10T02:00:00+01:00")
+      .ending("2027-03-10T07:00:00+01:00")
     expect is_conflict(amend(ann, a, revision: 1, rewritten), "unchanged")
 
     respelled = amend(ann, a, revision: 1, night_of("2027-03-10", "UP MN"))
@@ -146,7 +146,7 @@ test "when two planners edit at once, neither overwrites the other" {
     statuses = simulate(only: [], () => {
       tasks.map_index(
         2,
-        i => amend(planners[i], id, revision: 1, plan_on("2027-06-16", "Line {i}")).status(),
+        i => amend(planners[i], id, revision: 1, night_of("2027-06-16", "Line {i}")).status(),
       )
     })
 

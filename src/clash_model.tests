@@ -2,8 +2,8 @@
 import json
 import server/scenarios { Reply, TestClient }
 import ./scenes {
-  add_planner, amend, cancel, is_clash, is_renamed, listed_ids, log_in, rename, saved_rows,
-  sign_off, with_earlier_bookings,
+  Draft, add_planner, amend, cancel, is_clash, is_renamed, listed_ids, log_in, rename, saved_rows,
+  sign_off, try_booking, with_earlier_bookings,
 }
 
 with scenarios
@@ -37,14 +37,14 @@ table Hours | start: Int | end: Int {
 
 data Track { name: Name, miles: Miles, hours: Hours }
 
-fn Track.plan(self) -> Text {
-  json.object()
-    .put("line", @name.typed)
-    .put("from_mileage", mileages[@miles.low])
-    .put("to_mileage", mileages[@miles.high])
-    .put("starts_at", times[@hours.start])
-    .put("ends_at", times[@hours.end])
-    .finish()
+fn Track.plan(self) -> Draft {
+  Draft {
+    line: @name.typed,
+    from_mileage: mileages[@miles.low],
+    to_mileage: mileages[@miles.high],
+    starts_at: times[@hours.start],
+    ends_at: times[@hours.end],
+  }
 }
 
 // Each mileage that it closes, in each stretch between two times.
@@ -201,7 +201,7 @@ fn Model.check(self, planner: TestClient) {
     expect listed.json_at("items.{index}.clashes_with") == json.encode(@clashes_of(id))
     expect listed.int_at("items.{index}.revision") == @possessions[id].revision
     if @possessions[id].track is some(track) {
-      expect listed.json_at("items.{index}.plan").replace(".000Z", "Z") == track.plan()
+      expect listed.json_at("items.{index}.plan") == track.plan().as_shown()
     }
   }
 
@@ -225,7 +225,7 @@ fn play(stored: [Track], steps: [Step]) {
     for step in steps {
       match step {
         :book(track) =>
-          model.propose(Wanted { id: none, track }, () => ann.post("/possessions", track.plan()))
+          model.propose(Wanted { id: none, track }, () => try_booking(ann, track.plan()))
         :amend(pick, track) => model.change(ann, pick, track)
         :cancel(pick) => model.change(ann, pick, none)
         :sign_off(pick) => model.sign(admin, pick)

@@ -2,8 +2,8 @@
 import tasks
 import server/scenarios { Reply, TestClient, becomes_true, checkpoint, wait }
 import ./scenes {
-  ann_and_bo, between, booked, during, is_clash, add_planner, amend, cancel, column, log_in, mailed,
-  night_of, notices_of, saved_rows, sign_off, skip_to, with_server,
+  amend, ann_and_bo, booked, cancel, column, is_clash, log_in, mailed, night_of, notices_of,
+  saved_rows, sign_off, skip_to, try_booking, with_server,
 }
 
 with scenarios
@@ -15,16 +15,16 @@ test "a booking is refused if it shares a line, a mileage and a moment with a po
     a = booked(ann, june)
 
     (before, respelled) = (saved_rows(), night_of("2027-06-16", " up  MAIN"))
-    expect is_clash(bo.post("/possessions", between(respelled, "14m 05ch", "15m 00ch")), [a])
+    expect is_clash(try_booking(bo, respelled.between("14m 05ch", "15m 00ch")), [a])
     expect saved_rows() == before
 
-    b = booked(bo, between(respelled, "14m 06ch", "15m 00ch"))
+    b = booked(bo, respelled.between("14m 06ch", "15m 00ch"))
     expect bo.get("/possessions/{b}").text_at("plan.line") == " up  MAIN"
-    c = booked(bo, during(june, "06:00", "09:00"))
+    c = booked(bo, june.during("06:00", "09:00"))
     for line in ["Down Main", "Up-Main"] { _ = booked(bo, night_of("2027-06-16", line)) }
 
-    across = during(between(june, "13m 00ch", "14m 40ch"), "05:59", "06:01")
-    expect is_clash(bo.post("/possessions", across), [a, b, c])
+    across = june.between("13m 00ch", "14m 40ch").during("05:59", "06:01")
+    expect is_clash(try_booking(bo, across), [a, b, c])
   })
 }
 
@@ -33,14 +33,14 @@ test "mileages are compared as distances, and a possession may end just as anoth
     (planner, june) = (log_in("admin"), night_of("2027-06-16"))
     a = booked(planner, june)
     for (low, high) in [("9m 79ch", "12m 40ch"), ("2m 0ch", "100m 0ch"), ("13m 0ch", "13m 0ch")] {
-      expect is_clash(planner.post("/possessions", between(june, low, high)), [a])
+      expect is_clash(try_booking(planner, june.between(low, high)), [a])
     }
 
-    early = during(june, "00:00", "01:00")
-    expect is_clash(planner.post("/possessions", early.replace("T01:00:00", "T01:00:00.001")), [a])
+    early = june.during("00:00", "01:00")
+    expect is_clash(try_booking(planner, early.ending("2027-06-16T01:00:00.001Z")), [a])
     _ = booked(planner, early)
-    _ = booked(planner, between(june, "9m 79ch", "12m 39ch"))
-    _ = booked(planner, between(june, "120m 0ch", "9999m 79ch"))
+    _ = booked(planner, june.between("9m 79ch", "12m 39ch"))
+    _ = booked(planner, june.between("120m 0ch", "9999m 79ch"))
   })
 }
 
@@ -49,7 +49,7 @@ test "names differ unless it's only in the case of A to Z or in spare spaces" {
     planner = log_in("admin")
     a = booked(planner, night_of("2027-06-16", "Llŷn Branch Iz"))
     for same in ["LLŷN BRANCH IZ", "llŷn branch iz", "  Llŷn     Branch  Iz   "] {
-      expect is_clash(planner.post("/possessions", night_of("2027-06-16", same)), [a])
+      expect is_clash(try_booking(planner, night_of("2027-06-16", same)), [a])
     }
 
     for other in [
@@ -77,7 +77,7 @@ test "an amendment can't move onto another possession until that's canceled" {
     expect ann.get("/possessions/{b}").int_at("revision") == 1
     expect amend(ann, b, revision: 2, june).text_at("code") == "out_of_date"
 
-    expect amend(ann, a, revision: 1, during(june, "01:00", "07:00")).status() == 200
+    expect amend(ann, a, revision: 1, june.during("01:00", "07:00")).status() == 200
     expect cancel(ann, a, revision: 2).status() == 200
     moved = amend(ann, b, revision: 1, june)
     expect moved.status() == 200 and moved.json_at("clashes_with") == "[]"
@@ -106,7 +106,7 @@ test "a booking that was refused can be sent again under its idempotency key" {
   with_server(() => {
     (planner, june) = (log_in("admin"), night_of("2027-06-16"))
     (a, keyed) = (booked(planner, june), planner.with_header("idempotency-key", "k"))
-    expect is_clash(keyed.post("/possessions", june), [a])
+    expect is_clash(try_booking(keyed, june), [a])
     expect cancel(planner, a, revision: 1).status() == 200
     expect booked(keyed, june) == booked(keyed, june)
   })
@@ -120,7 +120,7 @@ test "when a track is booked and moved onto at once, one possession gets it" {
     replies = simulate(only: [], () => {
       tasks.map_index(3, i => {
         plan = night_of("2027-09-15", if i == 1 { "UP MAIN" } else { "Up Main" })
-        if i == 0 { amend(planner, moved, 1, plan) } else { planner.post("/possessions", plan) }
+        if i == 0 { amend(planner, moved, 1, plan) } else { try_booking(planner, plan) }
       })
     })
 
@@ -151,11 +151,11 @@ test "a possession keeps its track until its cancellation or its move is signed 
     (ann, bo) = with_march_frozen()
     change =
       held(if cancels { cancel(ann, 1, 1) } else { amend(ann, 1, 1, night_of("2027-06-16")) })
-    expect is_clash(bo.post("/possessions", night_of("2027-03-10")), [1])
+    expect is_clash(try_booking(bo, night_of("2027-03-10")), [1])
     expect bo.get("/changes?status=pending").int_at("items.size") == 1
 
     expect sign_off(bo, change).status() == 200
-    _ = held(bo.post("/possessions", night_of("2027-03-10")))
+    _ = held(try_booking(bo, night_of("2027-03-10")))
   })
 }
 
@@ -163,8 +163,8 @@ test "a sign-off that would clash is refused, and can be tried again until it la
   clears_the_way = each(true, false)
   with_server(() => {
     (ann, bo) = ann_and_bo()
-    first = held(ann.post("/possessions", night_of("2027-01-13")))
-    second = held(ann.post("/possessions", night_of("2027-01-13")))
+    first = held(try_booking(ann, night_of("2027-01-13")))
+    second = held(try_booking(ann, night_of("2027-01-13")))
     signed = sign_off(bo, first)
     a = signed.int_at("possession_id")
     expect signed.json_at("clashes_with") == "[]"
@@ -208,7 +208,7 @@ test "when a sign-off races a booking for the same track, one of them gets it" {
     replies = simulate(only: [], () => {
       tasks.map_index(2, i => {
         wait(if i == 0 { booking_delay } else { sign_off_delay })
-        if i == 0 { ann.post("/possessions", night_of("2027-06-16")) } else { sign_off(bo, change) }
+        if i == 0 { try_booking(ann, night_of("2027-06-16")) } else { sign_off(bo, change) }
       })
     })
 

@@ -3,8 +3,8 @@ import server/scenarios { anonymous }
 import server/test_db
 import ./delivery { Status }
 import ./scenes {
-  add_planner, amend, book, cancel, column, log_in, plan_on, sign_off, skip_to, stall_scheduler,
-  with_earlier_bookings, with_server,
+  add_planner, amend, book, cancel, column, log_in, night_of, sign_off, skip_to, stall_scheduler,
+  try_booking, with_earlier_bookings, with_server,
 }
 
 with scenarios
@@ -32,9 +32,9 @@ const copy_final: Sql = """
 // Change 1 books a frozen possession, which has notices 1 to 3, and change 2 is left pending.
 fn hold_a_change() {
   ann = add_planner("ann")
-  _ = ann.post("/possessions", plan_on("2027-03-10"))
+  _ = try_booking(ann, night_of("2027-03-10"))
   expect sign_off(log_in("admin"), 1).status() == 200
-  expect amend(ann, 1, revision: 1, plan_on("2027-03-10", "Down Main")).status() == 202
+  expect amend(ann, 1, revision: 1, night_of("2027-03-10", "Down Main")).status() == 202
 }
 
 test "the database refuses a write that breaks a rule" {
@@ -115,8 +115,8 @@ test "the server and the database agree on where the freeze begins" {
   (now, starts_at, is_frozen) = edges_of_the_freeze[each(0..edges_of_the_freeze.size)]
   with_server(() => {
     skip_to(now)
-    plan = plan_on("2039-01-01").replace("2039-01-01T01:00:00Z", starts_at)
-    expect log_in("admin").post("/possessions", plan).status() == if is_frozen { 202 } else { 201 }
+    plan = night_of("2039-01-01").starting(starts_at)
+    expect try_booking(log_in("admin"), plan).status() == if is_frozen { 202 } else { 201 }
   })
 }
 
@@ -148,9 +148,9 @@ test "the database refuses a late booking that isn't made as a change" {
 test "the database refuses to undo a signed-off change, or a cancellation" {
   with_server(() => {
     (ann, admin) = (add_planner("ann"), log_in("admin"))
-    _ = ann.post("/possessions", plan_on("2027-03-10"))
+    _ = try_booking(ann, night_of("2027-03-10"))
     expect sign_off(admin, 1).status() == 200
-    _ = amend(ann, 1, revision: 1, plan_on("2027-03-10", "Down Main"))
+    _ = amend(ann, 1, revision: 1, night_of("2027-03-10", "Down Main"))
     expect sign_off(admin, 2).status() == 200
     expect refusal_of(["update possession set revision = 1, line = 'Up Main'"])
       .contains("possession_is_revised_in_turn")
@@ -165,8 +165,8 @@ test "the database refuses to undo a signed-off change, or a cancellation" {
 
 test "the database refuses a sign-off once the change's time has run out" {
   (now, outcome) = each(
-    ("2027-03-10T05:29:58Z", "it was saved"),
-    ("2027-03-10T05:30:00Z", "lapsed_change_is_not_signed_off"),
+    ("2027-03-10T05:59:58Z", "it was saved"),
+    ("2027-03-10T06:00:00Z", "lapsed_change_is_not_signed_off"),
   )
   with_server(() => {
     hold_a_change()
@@ -177,14 +177,14 @@ test "the database refuses a sign-off once the change's time has run out" {
 
 // ## Clashes
 
-// Possession 1 is on Up Main from 12m 40ch to 14m 05ch, and from 01:00 to 05:30 on June 16.
+// Possession 1 is on Up Main from 12m 40ch to 14m 05ch, and from 01:00 to 06:00 on June 16.
 const edges_of_a_clash: List<(Text, Text, Text, Text, Text, Bool)> = [
-  (" UP  main ", "14m 05ch", "15m 00ch", "05:29", "09:00", true),
+  (" UP  main ", "14m 05ch", "15m 00ch", "05:59", "09:00", true),
   ("Up Main", "9m 00ch", "12m 40ch", "00:00", "01:01", true),
-  ("Up-Main", "12m 40ch", "14m 05ch", "01:00", "05:30", false),
-  ("Up Main", "14m 06ch", "15m 00ch", "01:00", "05:30", false),
-  ("Up Main", "9m 00ch", "12m 39ch", "01:00", "05:30", false),
-  ("Up Main", "12m 40ch", "14m 05ch", "05:30", "09:00", false),
+  ("Up-Main", "12m 40ch", "14m 05ch", "01:00", "06:00", false),
+  ("Up Main", "14m 06ch", "15m 00ch", "01:00", "06:00", false),
+  ("Up Main", "9m 00ch", "12m 39ch", "01:00", "06:00", false),
+  ("Up Main", "12m 40ch", "14m 05ch", "06:00", "09:00", false),
   ("Up Main", "12m 40ch", "14m 05ch", "00:00", "01:00", false),
 ]
 
@@ -224,8 +224,8 @@ const record_all_as_saved: Sql = """
   """
 
 test "the database lets possessions that move together keep a clash, but not gain one" {
-  june = plan_on("2027-06-16")
-  with_earlier_bookings([june, june, plan_on("2027-06-16", "Down Main")], () => {
+  june = night_of("2027-06-16")
+  with_earlier_bookings([june, june, night_of("2027-06-16", "Down Main")], () => {
     expect refusal_of_move([1, 2], "Down Main") == "no_new_clash"
     expect refusal_of_move([2, 3], "Up Goods") == "no_new_clash"
     expect refusal_of_move([1, 3], "UP MAIN") == "no_new_clash"
@@ -331,7 +331,7 @@ fn add_notice(possession_id: Int, stage: Str, change_id: Int?, due_on: Str = "20
 test "the database takes only a final notice of the same possession as a sign-off's reissue" {
   with_server(() => {
     hold_a_change()
-    _ = log_in("ann").post("/possessions", plan_on("2027-03-11"))
+    _ = try_booking(log_in("ann"), night_of("2027-03-11"))
     expect sign_off(log_in("admin"), 3).int_at("possession_id") == 2
 
     for (possession_id, stage) in [(1, "provisional"), (1, "confirmed"), (2, "final")] {

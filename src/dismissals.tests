@@ -4,7 +4,7 @@ import server/scenarios { TestClient, becomes_true, checkpoint, start, wait }
 import ./relay { FakeRelay, Objection, Relay }
 import ./scenes {
   book, booked, cancel, column, execute, log_in, name_admin, night_of, saved_rows, sign_off,
-  skip_to, with_own_relay,
+  skip_to, try_booking, with_own_relay,
 }
 
 with scenarios, Relay = FakeRelay.new()
@@ -134,7 +134,7 @@ test "whichever notices are dismissed, the rest go once and in order, and the la
     planner = log_in("admin")
     Relay.object(Objection { step: :text, reply: try_later })
     _ = book(planner, "2027-04-07")
-    expect scenes.amend(planner, 1, revision: 1, scenes.plan_on("2027-04-14")).status() == 200
+    expect scenes.amend(planner, 1, revision: 1, scenes.night_of("2027-04-14")).status() == 200
     expect cancel(planner, 1, revision: 2).status() == 200
     _ = book(planner, "2027-05-19")
     wait(3s)
@@ -173,7 +173,7 @@ test "a signed-off cancellation that the relay refused can't be dismissed, and c
     skip_to("2027-01-07T09:00:00Z")
     name_admin("bo")
     (ann, bo) = (log_in("admin"), log_in("bo"))
-    held = ann.post("/possessions", night_of("2027-01-20", "Up Mn"))
+    held = try_booking(ann, night_of("2027-01-20", "Up Mn"))
     a = sign_off(bo, held.int_at("id")).int_at("possession_id")
     expect becomes_true(5s, () => statuses() == ["sent", "sent", "sent"])
 

@@ -1,7 +1,7 @@
 // Finding possessions by their line, their week and whether they're canceled.
 import server/scenarios
 import ./scenes {
-  add_planner, ann_and_bo, booked, cancel, during, listed_ids, log_in, night_of, sign_off,
+  add_planner, ann_and_bo, booked, cancel, listed_ids, log_in, night_of, sign_off, try_booking,
   with_server,
 }
 
@@ -10,8 +10,8 @@ with scenarios
 test "possessions are filtered by line, week and cancellation, in any combination" {
   with_server(() => {
     (ann, _) = ann_and_bo()
-    a = booked(ann, during(night_of("2027-06-11"), "22:00", "23:00"))  // It ends at UK midnight.
-    b = booked(ann, during(night_of("2027-06-11", "Down Main"), "22:00", "23:01"))
+    a = booked(ann, night_of("2027-06-11").during("22:00", "23:00"))  // It ends at UK midnight.
+    b = booked(ann, night_of("2027-06-11", "Down Main").during("22:00", "23:01"))
     c = booked(ann, night_of("2027-06-16"))
     expect cancel(ann, c, revision: 1).status() == 200
 
@@ -31,9 +31,9 @@ test "possessions are filtered by line, week and cancellation, in any combinatio
 test "a week ends at midnight in the UK, even if the clocks have changed since it began" {
   with_server(() => {
     (ann, _) = ann_and_bo()
-    before_midnight = booked(ann, during(night_of("2027-04-02"), "22:59", "23:00"))
-    after_midnight = booked(ann, during(night_of("2027-04-02"), "23:00", "23:01"))
-    still_friday = booked(ann, during(night_of("2027-11-05"), "23:30", "23:59"))
+    before_midnight = booked(ann, night_of("2027-04-02").during("22:59", "23:00"))
+    after_midnight = booked(ann, night_of("2027-04-02").during("23:00", "23:01"))
+    still_friday = booked(ann, night_of("2027-11-05").during("23:30", "23:59"))
     expect listed_ids(ann, "week=2027-03-27") == [before_midnight]
     expect listed_ids(ann, "week=2027-04-03") == [after_midnight]
     expect listed_ids(ann, "week=2027-10-30") == [still_friday]
@@ -43,8 +43,8 @@ test "a week ends at midnight in the UK, even if the clocks have changed since i
 
 test "a possession is listed in every week that it covers, from 1970 to 9998" {
   with_server(() => {
-    always = night_of("1970-01-01").replace("1970-01-01T06:00", "9998-12-31T06:00")
-    change = add_planner("ann").post("/possessions", always).int_at("id")
+    always = night_of("1970-01-01").ending("9998-12-31T06:00:00Z")
+    change = try_booking(add_planner("ann"), always).int_at("id")
     admin = log_in("admin")
     expect sign_off(admin, change).status() == 200
     for date in ["1970-01-01", "2027-06-16", "9998-12-31"] {

@@ -2,8 +2,8 @@
 import time
 import server/scenarios { Reply, becomes_true, checkpoint, wait }
 import ./scenes {
-  add_planner, amend, book, cancel, column, log_in, mailed, night_of, notices_of, saved_rows,
-  sign_off, skip_to, with_server,
+  add_planner, amend, cancel, column, log_in, mailed, night_of, notices_of, saved_rows, sign_off,
+  skip_to, try_booking, with_server,
 }
 
 with scenarios
@@ -14,7 +14,7 @@ fn is_lapsed(reply: Reply) -> Bool { reply.status() == 409 and reply.text_at("co
 fn begin_with(day: Str) {
   skip_to("2027-01-07T09:00:00Z")
   _ = add_planner("bo")
-  expect add_planner("ann").post("/possessions", night_of(day)).status() == 201
+  expect try_booking(add_planner("ann"), night_of(day)).status() == 201
 }
 
 // Change 2 would bring a September possession forward to March 10.
@@ -82,9 +82,9 @@ test "a cancellation never lapses, nor a booking that was for the past, though A
     begin_with("2027-03-10")
     skip_to("2027-03-08T09:00:00Z")
     expect cancel(log_in("ann"), 1, revision: 1).int_at("id") == 2
-    expect log_in("ann").post("/possessions", night_of("2027-03-10", "Down Main")).int_at("id") == 3
+    expect try_booking(log_in("ann"), night_of("2027-03-10", "Down Main")).int_at("id") == 3
     skip_to("2027-03-20T09:00:00Z")
-    expect log_in("ann").post("/possessions", night_of("2027-03-10", "Up Goods")).int_at("id") == 4
+    expect try_booking(log_in("ann"), night_of("2027-03-10", "Up Goods")).int_at("id") == 4
     expect scenes.disable(log_in("admin"), "ann").status() == 204
 
     skip_to("2027-08-02T09:00:00Z")
@@ -123,7 +123,7 @@ test "a change is saved just if its time didn't run out while it waited" (
     begin_with(kind.is_from)
     skip_to_hour(proposed)
     held = match kind {
-      :booking => log_in("ann").post("/possessions", night_of("2027-03-10"))
+      :booking => try_booking(log_in("ann"), night_of("2027-03-10"))
       :advance | :postponement => amend(log_in("ann"), 1, revision: 1, night_of("2027-03-10"))
       :cancellation => cancel(log_in("ann"), 1, revision: 1)
     }

@@ -2,7 +2,7 @@
 import server/scenarios { Reply, becomes_true, checkpoint }
 import ./scenes {
   add_planner, amend, ann_and_bo, blames, book, booked, cancel, execute_together, id_of, log_in,
-  mailed, night_of, plan_on, skip_to, with_server,
+  mailed, night_of, skip_to, try_booking, with_server,
 }
 
 with scenarios
@@ -16,13 +16,13 @@ test "a line can't be booked or renamed with no letter or digit" {
     planner = log_in("admin")
     id = book(planner, "2027-05-19")
     for name in ["\u{200B}", "\u{3164}", "-", " ", ""] {
-      expect blames_line(planner.post("/possessions", plan_on("2027-05-19", name)))
-      expect blames_line(amend(planner, id, revision: 1, plan_on("2027-05-19", name)))
+      expect blames_line(try_booking(planner, night_of("2027-05-19", name)))
+      expect blames_line(amend(planner, id, revision: 1, night_of("2027-05-19", name)))
     }
 
     for index, name in ["Llŷn Branch", "7"] {
-      expect planner.post("/possessions", plan_on("2027-05-20", name)).status() == 201
-      expect amend(planner, id, revision: index + 1, plan_on("2027-05-19", name)).status() == 200
+      expect try_booking(planner, night_of("2027-05-20", name)).status() == 201
+      expect amend(planner, id, revision: index + 1, night_of("2027-05-19", name)).status() == 200
     }
   })
 }
@@ -32,7 +32,7 @@ test "an amendment blames a long name on `plan.line`, and checks for a letter be
     (ann, _) = ann_and_bo()
     a = booked(ann, night_of("2027-06-16", "Up Mn"))
     too_long = night_of("2027-06-16", "x".repeat(201))
-    expect blames(ann.post("/possessions", too_long), "line")
+    expect blames(try_booking(ann, too_long), "line")
     expect blames(amend(ann, a, revision: 1, too_long), "plan.line")
     expect blames_line(amend(ann, 999_999, revision: 1, night_of("2027-06-16", "-")))
   })
@@ -78,11 +78,11 @@ test "a possession that's stored with a blank name gets its notices, and can be 
     )
 
     ann = log_in("ann")
-    expect blames_line(amend(ann, 1, revision: 1, plan_on("2027-06-17", blank)))
+    expect blames_line(amend(ann, 1, revision: 1, night_of("2027-06-17", blank)))
     if cancels {
       expect cancel(ann, 1, revision: 1).json_at("is_canceled") == "true"
     } else {
-      expect amend(ann, 1, revision: 1, plan_on("2027-06-16")).text_at("plan.line") == "Up Main"
+      expect amend(ann, 1, revision: 1, night_of("2027-06-16")).text_at("plan.line") == "Up Main"
     }
   })
 }

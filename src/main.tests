@@ -3,8 +3,8 @@
 import time { Date }
 import server/scenarios { anonymous, becomes_true, checkpoint, wait }
 import ./scenes {
-  add_planner, amend, cancel, column, is_renamed, log_in, mailed, plan_on, rename, sign_off,
-  skip_to, with_server,
+  add_planner, amend, cancel, column, is_renamed, log_in, mailed, night_of, rename, sign_off,
+  skip_to, try_booking, with_server,
 }
 
 with scenarios
@@ -90,9 +90,9 @@ fn Model.pass(edit self, days: Int) {
 
 fn Model.change(edit self, date: Date, cancels: Bool, is_approved: Bool) {
   (ann, before) = (log_in("ann"), notices())
-  plan = plan_on("{date}", "Line {@revision}")
+  plan = night_of("{date}", "Line {@revision}")
   reply = if @revision == 0 {
-    ann.post("/possessions", plan)
+    try_booking(ann, plan)
   } else if cancels {
     cancel(ann, @id, @revision)
   } else {

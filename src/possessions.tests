@@ -1,30 +1,30 @@
 import time { Date }
 import server/scenarios { anonymous, wait }
-import ./scenes { execute, log_in, plan_on, skip_to, stall_scheduler, with_server }
+import ./scenes { execute, log_in, night_of, skip_to, stall_scheduler, try_booking, with_server }
 
 with scenarios
 
 test "a planner books a possession, and a stranger can't" {
   with_server(() => {
-    booked = log_in("admin").post("/possessions", plan_on("2027-06-16"))
+    booked = try_booking(log_in("admin"), night_of("2027-06-16"))
     expect booked.status() == 201 and booked.text_at("plan.to_mileage") == "14m 05ch"
-    expect anonymous().post("/possessions", plan_on("2027-06-16")).status() == 401
+    expect try_booking(anonymous(), night_of("2027-06-16")).status() == 401
   })
 }
 
 test "a plan that makes no sense is refused" {
   with_server(() => {
-    (planner, plan) = (log_in("admin"), plan_on("2027-06-16"))
+    (planner, plan) = (log_in("admin"), night_of("2027-06-16"))
     for bad in [
-      plan.replace("14m 05ch", "12m 39ch"),
-      plan.replace("14m 05ch", "14m 80ch"),
-      plan.replace("T05:30", "T01:00"),
-      plan_on("2027-06-16", line: " "),
-      plan_on("2027-02-30"),
-      plan_on("1969-12-31"),
-      plan_on("9999-01-01"),
+      plan.between("12m 40ch", "12m 39ch"),
+      plan.between("12m 40ch", "14m 80ch"),
+      plan.during("01:00", "01:00"),
+      night_of("2027-06-16", line: " "),
+      night_of("2027-02-30"),
+      night_of("1969-12-31"),
+      night_of("9999-01-01"),
     ] {
-      expect planner.post("/possessions", bad).status() == 400
+      expect try_booking(planner, bad).status() == 400
     }
   })
 }
@@ -32,7 +32,7 @@ test "a plan that makes no sense is refused" {
 test "a possession shows its railway week, and when its notices are due" {
   with_server(() => {
     planner = log_in("admin")
-    id = planner.post("/possessions", plan_on("2027-06-16")).int_at("id")
+    id = try_booking(planner, night_of("2027-06-16")).int_at("id")
     shown = planner.get("/possessions/{id}")
     expect shown.text_at("week_starts_on") == "2027-06-12"
     expect shown.json_at("notices_due_on")
@@ -82,7 +82,7 @@ test "a possession shows as frozen just when a change is held, however late the 
     wait(3s)
     expect planner.get("/possessions/{id}").body == shown.body
 
-    plan = plan_on("{starts_on}", "Down Main")
+    plan = night_of("{starts_on}", "Down Main")
     is_held = scenes.amend(planner, id, shown.int_at("revision"), plan).status() == 202
     expect shown.json_at("is_frozen") == "{is_held}"
   })
@@ -91,9 +91,7 @@ test "a possession shows as frozen just when a change is held, however late the 
 test "possessions are listed a page at a time" {
   with_server(() => {
     planner = log_in("admin")
-    for line in ["Up", "Down"] {
-      _ = planner.post("/possessions", plan_on("2027-06-16", line))
-    }
+    for line in ["Up", "Down"] { _ = try_booking(planner, night_of("2027-06-16", line)) }
 
     first = planner.get("/possessions?limit=1")
     expect first.int_at("items.size") == 1 and first.text_at("items.0.plan.line") == "Up"

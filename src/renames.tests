@@ -3,9 +3,9 @@ import tasks
 import time { Date }
 import server/scenarios { Reply, TestClient, anonymous, becomes_true, checkpoint, wait }
 import ./scenes {
-  add_planner, amend, ann_and_bo, between, blames, booked, cancel, during, id_of, is_clash,
-  is_renamed, listed_ids, log_in, mailed, night_of, notices_of, rename, saved_rows, sign_off,
-  skip_to, stall_scheduler, with_earlier_bookings, with_server,
+  add_planner, amend, ann_and_bo, blames, booked, cancel, id_of, is_clash, is_renamed, listed_ids,
+  log_in, mailed, night_of, notices_of, rename, saved_rows, sign_off, skip_to, stall_scheduler,
+  try_booking, with_earlier_bookings, with_server,
 }
 
 with scenarios
@@ -28,7 +28,7 @@ test "a rename amends each possession on the line, however it's spelled, and no 
     expect is_renamed(rename(bo), [a, b], [])
 
     for (id, day) in [(a, "2027-06-16"), (b, "2027-06-17")] {
-      plan = night_of(day, "Up Main").replace(":00Z", ":00.000Z")
+      plan = night_of(day, "Up Main").as_shown()
       shown = ann.get("/possessions/{id}")
       expect shown.int_at("revision") == 2 and shown.json_at("plan") == plan
 
@@ -96,7 +96,7 @@ test "a possession that's canceled or over keeps its name, and isn't listed" {
     (ann, bo) = ann_and_bo()
     a = book(ann, "2027-06-16")
     expect cancel(ann, a, revision: 1).status() == 200
-    held = ann.post("/possessions", night_of("2027-01-02", "Up Mn"))
+    held = try_booking(ann, night_of("2027-01-02", "Up Mn"))
     b = sign_off(bo, held.int_at("id")).int_at("possession_id")
 
     expect is_renamed(rename(bo), [], [])
@@ -168,7 +168,7 @@ test "a frozen possession isn't renamed, from the moment of its freeze until it 
 test "a possession that was put off after its freeze isn't renamed" {
   with_server(() => {
     (ann, bo) = ann_and_bo()
-    held = ann.post("/possessions", night_of("2027-01-13", "Up Mn"))
+    held = try_booking(ann, night_of("2027-01-13", "Up Mn"))
     a = sign_off(bo, held.int_at("id")).int_at("possession_id")
     put_off = amend(ann, a, revision: 1, night_of("2027-06-16", "Up Mn"))
     expect sign_off(bo, put_off.int_at("id")).status() == 200
@@ -201,7 +201,7 @@ test "a pending booking, or a pending move onto the line, is listed, and keeps i
   with_server(() => {
     (ann, bo) = ann_and_bo()
     (a, b) = (book(ann, "2027-06-16"), book(ann, "2027-06-16", "Down Main"))
-    booking = pending(ann.post("/possessions", night_of("2027-01-13", "Up Mn")))
+    booking = pending(try_booking(ann, night_of("2027-01-13", "Up Mn")))
     move = pending(amend(ann, b, revision: 1, night_of("2027-01-14", "Up Mn")))
 
     before = ann.get("/changes?status=pending").body
@@ -219,8 +219,7 @@ fn pending(reply: Reply) -> Int {
 }
 
 fn book_late(author: TestClient, signer: TestClient, day: Str) -> Int {
-  sign_off(signer, pending(author.post("/possessions", night_of(day, "Up Mn"))))
-    .int_at("possession_id")
+  sign_off(signer, pending(try_booking(author, night_of(day, "Up Mn")))).int_at("possession_id")
 }
 
 test "a rename lists a pending booking on the old name, even once it has lapsed" {
@@ -228,8 +227,8 @@ test "a rename lists a pending booking on the old name, even once it has lapsed"
     (ann, bo) = ann_and_bo()
     a = book_late(ann, bo, "2027-01-13")
     _ = pending(cancel(ann, a, revision: 1))
-    x = pending(ann.post("/possessions", night_of("2027-01-14", " up  MN")))
-    _ = pending(ann.post("/possessions", night_of("2027-01-15", "Down Mn")))
+    x = pending(try_booking(ann, night_of("2027-01-14", " up  MN")))
+    _ = pending(try_booking(ann, night_of("2027-01-15", "Down Mn")))
     expect is_renamed(rename(bo), [], [a], [x])
 
     shown = ann.get("/changes/{x}")
@@ -246,7 +245,7 @@ test "a pending move holds its possession back, but is listed by the line that i
     (ann, bo) = ann_and_bo()
     a = book(ann, "2027-06-16")
     x = pending(amend(ann, a, revision: 1, night_of("2027-01-13", "Down Mn")))
-    _ = pending(ann.post("/possessions", night_of("2027-01-14", "Up Main")))
+    _ = pending(try_booking(ann, night_of("2027-01-14", "Up Main")))
     expect is_renamed(rename(bo), [], [a], [])
     expect is_renamed(rename(bo, "Down Mn", "Down Main"), [], [], [x])
   })
@@ -258,8 +257,8 @@ test "a rename lists every pending change, even more than a page" {
     (ann, bo) = ann_and_bo()
     var ids = List<Int>()
     for miles in 0..120 {
-      plan = between(night_of("2027-01-14", "Up Mn"), "{miles}m 00ch", "{miles}m 40ch")
-      ids.push(pending(ann.post("/possessions", plan)))
+      plan = night_of("2027-01-14", "Up Mn").between("{miles}m 00ch", "{miles}m 40ch")
+      ids.push(pending(try_booking(ann, plan)))
     }
 
     expect is_renamed(rename(bo), [], [], ids.sorted())
@@ -286,13 +285,13 @@ test "a rename and a sign-off agree on what's in the way, at the edges of a plan
   with_server(() => {
     (ann, bo) = ann_and_bo()
     june = night_of("2027-06-16", "Up Mn")
-    x = pending(ann.post("/possessions", june.replace("06-16T01:00", "01-13T01:00")))
+    x = pending(try_booking(ann, june.starting("2027-01-13T01:00:00Z")))
     ids = [
-      between(june, "12m 40ch", "12m 40ch"),
-      between(june, "14m 05ch", "14m 05ch"),
-      between(june, "9m 00ch", "12m 39ch"),
-      between(june, "14m 06ch", "100m 00ch"),
-      during(june, "06:00", "07:00"),
+      june.between("12m 40ch", "12m 40ch"),
+      june.between("14m 05ch", "14m 05ch"),
+      june.between("9m 00ch", "12m 39ch"),
+      june.between("14m 06ch", "100m 00ch"),
+      june.during("06:00", "07:00"),
     ].map(plan => booked(ann, plan))
 
     expect is_clash(sign_off(bo, x), ids[..2])
@@ -305,11 +304,11 @@ test "all that's in a pending booking's way stays on its line, though only 100 a
   with_server(() => {
     (ann, bo) = ann_and_bo()
     june = night_of("2027-06-16", "Up Mn")
-    since_january = between(june.replace("06-16T01:00", "01-13T01:00"), "0m 00ch", "119m 00ch")
-    x = pending(ann.post("/possessions", since_january))
+    since_january = june.starting("2027-01-13T01:00:00Z").between("0m 00ch", "119m 00ch")
+    x = pending(try_booking(ann, since_january))
     var ids = List<Int>()
     for miles in 0..=120 {
-      ids.push(booked(ann, between(june, "{miles}m 00ch", "{miles}m 40ch")))
+      ids.push(booked(ann, june.between("{miles}m 00ch", "{miles}m 40ch")))
     }
 
     expect is_renamed(rename(bo, to: "UP MN"), ids, [], [x])
@@ -323,9 +322,9 @@ test "a possession that would clash on its new line isn't renamed until the way 
   with_server(() => {
     (ann, bo) = ann_and_bo()
     (a, b) = (book(ann, "2027-06-16"), book(ann, "2027-06-17"))
-    in_the_way = booked(ann, between(night_of("2027-06-16", "UP MAIN"), "14m 05ch", "15m 00ch"))
-    _ = booked(ann, between(night_of("2027-06-17"), "14m 06ch", "15m 00ch"))
-    _ = booked(ann, during(night_of("2027-06-17"), "06:00", "07:00"))
+    in_the_way = booked(ann, night_of("2027-06-16", "UP MAIN").between("14m 05ch", "15m 00ch"))
+    _ = booked(ann, night_of("2027-06-17").between("14m 06ch", "15m 00ch"))
+    _ = booked(ann, night_of("2027-06-17").during("06:00", "07:00"))
     expect is_renamed(rename(bo), [b], [a])
     expect line_and_revision(ann, a) == "Up Mn 1"
     expect ann.get("/changes?possession_id={a}").int_at("items.size") == 1
@@ -347,7 +346,7 @@ test "possessions that were stored with a clash are renamed together, and still 
 
 test "a stored clash stays on its line if only one of its possessions could be renamed" {
   june = night_of("2027-06-16", "Up Mn")
-  plans = [june, during(june, "05:00", "06:00"), during(night_of("2027-06-16"), "01:00", "02:00")]
+  plans = [june, june.during("05:00", "06:00"), night_of("2027-06-16").during("01:00", "02:00")]
   with_earlier_bookings(plans, () => {
     planner = log_in("admin")
     expect is_renamed(rename(planner), [], [1, 2])
@@ -360,8 +359,8 @@ fn with_chain_of_clashes(scene: fn()) {
   june = night_of("2027-06-16", "Up Mn")
   plans = [
     june,
-    between(june, "14m 00ch", "15m 00ch"),
-    between(june, "15m 00ch", "16m 00ch"),
+    june.between("14m 00ch", "15m 00ch"),
+    june.between("15m 00ch", "16m 00ch"),
     night_of("2027-06-17", "Up Mn"),
   ]
 
@@ -384,7 +383,7 @@ test "a chain of clashes stays together while one has a change pending, and then
 test "a chain of clashes stays together if one would make a new clash, but can be respelled apart" {
   with_chain_of_clashes(() => {
     (ann, bo) = (add_planner("ann"), add_planner("bo"))
-    _ = booked(ann, between(night_of("2027-06-16"), "15m 40ch", "17m 00ch"))
+    _ = booked(ann, night_of("2027-06-16").between("15m 40ch", "17m 00ch"))
     expect is_renamed(rename(bo), [4], [1, 2, 3])
 
     x = pending(amend(ann, 1, revision: 1, night_of("2027-01-13", "Up Mn")))
@@ -396,10 +395,10 @@ test "a chain of clashes stays together if one would make a new clash, but can b
 test "all that clashes with a frozen possession stays on its line, though only 100 are shown" {
   june = night_of("2027-06-16", "Up Mn")
   plans = List.filled(120, copy june) + [
-    june.replace("06-16T01:00", "01-13T01:00"),
-    during(june, "05:00", "07:00"),
-    during(june, "06:00", "08:00"),
-    during(june, "08:00", "09:00"),
+    june.starting("2027-01-13T01:00:00Z"),
+    june.during("05:00", "07:00"),
+    june.during("06:00", "08:00"),
+    june.during("08:00", "09:00"),
   ]
 
   with_earlier_bookings(plans, () => {
@@ -409,7 +408,7 @@ test "all that clashes with a frozen possession stays on its line, though only 1
 
 test "a possession that has ended isn't listed, though it clashes with one that's under way" {
   ended = night_of("2027-01-06", "Up Mn")
-  with_earlier_bookings([ended, ended.replace("01-06T06:00", "01-08T06:00")], () => {
+  with_earlier_bookings([ended, ended.ending("2027-01-08T06:00:00Z")], () => {
     bo = add_planner("bo")
     expect is_renamed(rename(bo), [], [2])
     expect listed_ids(bo, "is_clashing=true") == [1, 2]
@@ -443,7 +442,7 @@ type Rival = booking | amendment | proposal | same_rename | other_rename
 
 fn Rival.send(self, planner: TestClient) -> Reply {
   match self {
-    :booking => planner.post("/possessions", night_of("2027-06-16"))
+    :booking => try_booking(planner, night_of("2027-06-16"))
     :amendment => amend(planner, 1, revision: 1, night_of("2027-06-18", "Down Main"))
     :proposal => amend(planner, 1, revision: 1, night_of("2027-01-13", "Up Mn"))
     :same_rename => rename(planner)
@@ -509,7 +508,7 @@ test "when a rename races a move into a pending booking's way, it comes first or
   set_time_limit(5m)
   with_server(() => {
     (planner, june) = (log_in("admin"), night_of("2027-06-16", "Up Mn"))
-    x = pending(planner.post("/possessions", june.replace("06-16T01:00", "03-10T01:00")))
+    x = pending(try_booking(planner, june.starting("2027-03-10T01:00:00Z")))
     a = book(planner, "2027-06-17")
     replies = simulate(only: [], () => {
       tasks.map_index(2, i => if i == 0 { rename(planner) } else { amend(planner, a, 1, june) })

@@ -1,6 +1,6 @@
 // Helpers for the tests that run the real server beside an empty database, on a simulated network
 // and clock. A scene begins on Monday 2027-03-01, at 09:00.
-import json
+import json { Json }
 import sql
 import time
 import server/db { Schema }
@@ -47,10 +47,10 @@ const steps_before_clashes = 32
 
 // Begins on January 7, as that release would have left things if it had taken these bookings in
 // December. Their ids count from 1. The server then migrates its database.
-pub fn with_earlier_bookings(plans: [Text], scene: fn()) {
+pub fn with_earlier_bookings(plans: [Draft], scene: fn()) {
   settings = settings_with(mail_relay_address("smtp"))
   steps = database.Migrations.steps[..steps_before_clashes]
-  listed = "[{plans.join(",")}]"
+  listed = json.encode(plans)
   test_db.run(main.main, steps, autostart: false, settings: settings.map(it => it[..]), () => {
     skip_to("2026-12-01T09:00:00Z")
     execute_together([
@@ -118,31 +118,53 @@ pub fn disable(by: TestClient, name: Str) -> Reply {
 // Restarts the server with this person in ADMIN_EMAIL.
 pub fn name_admin(name: Str) { start(["ADMIN_EMAIL={name}@example.com"]) }
 
-// The JSON of a plan for the night that begins on `day`.
-pub fn plan_on(day: Str, line: Str = "Up Main") -> Text {
-  json.object()
-    .put("line", line)
-    .put("from_mileage", "12m 40ch")
-    .put("to_mileage", "14m 05ch")
-    .put("starts_at", "{day}T01:00:00Z")
-    .put("ends_at", "{day}T05:30:00Z")
-    .finish()
+// A plan as a planner types it, so it may be one that the service refuses.
+pub data Draft { line: Text, from_mileage: Text, to_mileage: Text, starts_at: Text, ends_at: Text }
+pub Draft is Json
+
+pub fn night_of(day: Str, line: Str = "Up Main") -> Draft {
+  Draft {
+    line,
+    from_mileage: "12m 40ch",
+    to_mileage: "14m 05ch",
+    starts_at: "{day}T01:00:00Z",
+    ends_at: "{day}T06:00:00Z",
+  }
 }
 
-// From 01:00 to 06:00 UTC.
-pub fn night_of(day: Str, line: Str = "Up Main") -> Text {
-  plan_on(day, line).replace("T05:30", "T06:00")
+pub fn Draft.between(self, from_mileage: Str, to_mileage: Str) -> Draft {
+  Draft { ..self, from_mileage, to_mileage }
+}
+
+pub fn Draft.starting(self, starts_at: Str) -> Draft { Draft { ..self, starts_at } }
+pub fn Draft.ending(self, ends_at: Str) -> Draft { Draft { ..self, ends_at } }
+
+// Takes two times in UTC, such as "06:00", on the day that it starts.
+pub fn Draft.during(self, from: Str, until: Str) -> Draft {
+  day = @starts_at.cut('T').0
+  @starting("{day}T{from}:00Z").ending("{day}T{until}:00Z")
+}
+
+// Its JSON as the service shows it, with the times in full.
+pub fn Draft.as_shown(self) -> Text {
+  (starts_at, ends_at) = (time.format(moment(@starts_at)), time.format(moment(@ends_at)))
+  json.encode(Draft { ..self, starts_at, ends_at })
+}
+
+pub fn try_booking(planner: TestClient, plan: Draft) -> Reply {
+  planner.post("/possessions", json.encode(plan))
 }
 
 // Books a possession ahead of its freeze, and returns its id.
 pub fn book(planner: TestClient, day: Str, line: Str = "Up Main") -> Int {
-  booked = planner.post("/possessions", plan_on(day, line))
+  booked = try_booking(planner, night_of(day, line))
   expect booked.status() == 201
   booked.int_at("id")
 }
 
-pub fn amend(planner: TestClient, id: Int, revision: Int, plan: Str) -> Reply {
-  planner.put("/possessions/{id}", "\{\"revision\":{revision},\"plan\":{plan}}")
+pub fn amend(planner: TestClient, id: Int, revision: Int, plan: Draft) -> Reply {
+  body = json.object().put("revision", revision).put("plan", plan).finish()
+  planner.put("/possessions/{id}", body)
 }
 
 pub fn cancel(planner: TestClient, id: Int, revision: Int) -> Reply {
@@ -172,9 +194,9 @@ pub fn is_renamed(
         .finish()
 }
 
-pub fn skip_to(moment: Str) {
-  move_clock((time.parse(moment) else panic("not a time")) - Moment.from_ms(checkpoint().at))
-}
+fn moment(text: Str) -> Moment { time.parse(text) else panic("not a time") }
+
+pub fn skip_to(when: Str) { move_clock(moment(when) - Moment.from_ms(checkpoint().at)) }
 
 // The one column of each row that a query returns.
 pub fn column(query: Sql) -> List<Text> { test_db.rows(query).map(row => row[0] else "null") }
@@ -223,8 +245,8 @@ pub fn ann_and_bo() -> (TestClient, TestClient) {
   (add_planner("ann"), add_planner("bo"))
 }
 
-pub fn booked(planner: TestClient, plan: Str) -> Int {
-  reply = planner.post("/possessions", plan)
+pub fn booked(planner: TestClient, plan: Draft) -> Int {
+  reply = try_booking(planner, plan)
   expect reply.status() == 201
   reply.int_at("id")
 }
@@ -239,15 +261,6 @@ pub fn blames(reply: Reply, field: Str) -> Bool {
 
 pub fn is_clash(reply: Reply, ids: [Int]) -> Bool {
   is_conflict(reply, "clash") and reply.json_at("clashes_with") == json.encode(ids)
-}
-
-// A plan from `night_of`, with other mileages or other times of day.
-pub fn between(plan: Str, low: Str, high: Str) -> Text {
-  plan.replace(`"12m 40ch","to_mileage":"14m 05ch"`, "\"{low}\",\"to_mileage\":\"{high}\"")
-}
-
-pub fn during(plan: Str, start: Str, end: Str) -> Text {
-  plan.replace(`T06:00:00Z"}`, "T{end}:00Z\"}").replace(`T01:00:00Z",`, "T{start}:00Z\",")
 }
 
 // The ids of the possessions that a query lists, over all of its pages.

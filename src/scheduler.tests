@@ -1,6 +1,6 @@
 import server/scenarios { becomes_true, consistently, kill, start }
 import ./scenes {
-  add_planner, amend, book, cancel, column, log_in, notices_of, plan_on, sign_off, skip_to,
+  add_planner, amend, book, cancel, column, log_in, night_of, notices_of, sign_off, skip_to,
   stall_scheduler, with_server,
 }
 
@@ -46,7 +46,7 @@ test "a notice that the scheduler is late with goes before a change, and shows t
     id = book(log_in("admin"), "2027-06-16")
     stall_scheduler()
     skip_to("2027-03-20T12:00:00Z")
-    moved = amend(log_in("admin"), id, revision: 1, plan_on(day, "Down Main"))
+    moved = amend(log_in("admin"), id, revision: 1, night_of(day, "Down Main"))
     expect moved.status() == 200
     expect column("select subject || ' ' || due_on from notice order by id") == [
       "Possession 1: provisional notice, version 1 (Up Main) 2027-03-20",
@@ -81,7 +81,7 @@ test "a notice gives the line, the mileages and the local times" {
       Line:         Up Main
       Mileage:      12m 40ch to 14m 05ch
       Starts:       Wed 2027-05-19 02:00 BST
-      Ends:         Wed 2027-05-19 06:30 BST
+      Ends:         Wed 2027-05-19 07:00 BST
       Railway week: from Saturday 2027-05-15
 
       This replaces every earlier notice of this possession.

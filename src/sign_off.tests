@@ -1,8 +1,8 @@
 import tasks
 import server/scenarios { Reply, becomes_true, checkpoint, kill, start, wait }
 import ./scenes {
-  add_planner, amend, book, cancel, column, log_in, mailed, notices_of, plan_on, sign_off, skip_to,
-  with_server,
+  add_planner, amend, book, cancel, column, log_in, mailed, night_of, notices_of, sign_off, skip_to,
+  try_booking, with_server,
 }
 
 with scenarios
@@ -27,9 +27,9 @@ test "the freeze begins with the final notice's due day" {
     ann = add_planner("ann")
     id = book(ann, "2027-03-24")
     skip_to("2027-03-05T23:59:58Z")
-    expect amend(ann, id, revision: 1, plan_on("2027-03-25")).status() == 200
+    expect amend(ann, id, revision: 1, night_of("2027-03-25")).status() == 200
     wait(2s)
-    expect amend(ann, id, revision: 2, plan_on("2027-03-26")).status() == 202
+    expect amend(ann, id, revision: 2, night_of("2027-03-26")).status() == 202
   })
 }
 
@@ -37,7 +37,7 @@ test "a change after the freeze waits for a second planner, and is then reissued
   with_server(() => {
     (ann, bo, id) = (add_planner("ann"), add_planner("bo"), frozen_possession())
     since = checkpoint()
-    change = pending_id(amend(ann, id, revision: 1, plan_on("2027-03-24", "Down Main")))
+    change = pending_id(amend(ann, id, revision: 1, night_of("2027-03-24", "Down Main")))
     expect bo.get("/changes?status=pending").int_at("items.size") == 1
 
     own = sign_off(log_in("ann"), change)
@@ -59,7 +59,7 @@ test "a change after the freeze waits for a second planner, and is then reissued
 test "a signer sees the change that they'd sign off, and can't sign once they're disabled" {
   with_server(() => {
     (ann, bo, id) = (add_planner("ann"), add_planner("bo"), frozen_possession())
-    change = pending_id(amend(ann, id, revision: 1, plan_on("2027-03-25", "Down Main")))
+    change = pending_id(amend(ann, id, revision: 1, night_of("2027-03-25", "Down Main")))
     shown = bo.get("/changes/{change}")
     expect bo.get("/changes/{change + 1}").status() == 404
 
@@ -85,7 +85,7 @@ test "a change that races the final notice is either in it or held for a sign-of
     skip_to(moment)
     status = simulate(
       only: [],
-      () => amend(planner, id, revision: 1, plan_on("2027-03-24", "Down Main")).status(),
+      () => amend(planner, id, revision: 1, night_of("2027-03-24", "Down Main")).status(),
     )
     expect status is 200 | 202
 
@@ -112,7 +112,7 @@ test "a cancellation after the freeze needs a sign-off too" {
 test "a late booking doesn't exist until it's signed off, and then has all three notices" {
   with_server(() => {
     ann = add_planner("ann")
-    change = pending_id(ann.post("/possessions", plan_on("2027-03-19")))
+    change = pending_id(try_booking(ann, night_of("2027-03-19")))
     expect sign_off(ann, change).status() == 403
     expect ann.get("/possessions").int_at("items.size") == 0
 
@@ -127,12 +127,12 @@ test "a pending change holds off others until it's rejected, and then can't be s
   with_server(() => {
     (ann, admin) = (add_planner("ann"), log_in("admin"))
     id = book(ann, "2027-09-01")
-    change = pending_id(amend(ann, id, revision: 1, plan_on("2027-03-03")))
-    expect amend(admin, id, revision: 1, plan_on("2027-09-02")).contains("change_pending")
+    change = pending_id(amend(ann, id, revision: 1, night_of("2027-03-03")))
+    expect amend(admin, id, revision: 1, night_of("2027-09-02")).contains("change_pending")
 
     expect ann.post("/changes/{change}/reject", "").text_at("status") == "rejected"
     expect sign_off(admin, change).status() == 409
-    expect amend(admin, id, revision: 1, plan_on("2027-09-02")).status() == 200
+    expect amend(admin, id, revision: 1, night_of("2027-09-02")).status() == 200
     expect notices_of(id).is_empty()
   })
 }
@@ -142,7 +142,7 @@ test "when planners decide a change at once, one decision counts" {
   with_server(() => {
     (ann, bo, admin, id) =
       (add_planner("ann"), add_planner("bo"), log_in("admin"), frozen_possession())
-    change = pending_id(amend(ann, id, revision: 1, plan_on("2027-03-25")))
+    change = pending_id(amend(ann, id, revision: 1, night_of("2027-03-25")))
     calls = [(bo, "sign-off"), (admin, "sign-off"), (ann, "reject")]
     statuses = simulate(only: [], () => {
       tasks.map_index(3, i => calls[i].0.post("/changes/{change}/{calls[i].1}", "").status())
@@ -158,7 +158,7 @@ test "whatever fails during a sign-off, the change and its one reissue are saved
   set_time_limit(10m)
   with_server(() => {
     (ann, admin, id) = (add_planner("ann"), log_in("admin"), frozen_possession())
-    change = pending_id(amend(ann, id, revision: 1, plan_on("2027-03-25")))
+    change = pending_id(amend(ann, id, revision: 1, night_of("2027-03-25")))
     _ = simulate(() => sign_off(admin, change))
 
     expect becomes_true(1m, () => sign_off(admin, change).end is :status(409))

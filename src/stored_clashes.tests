@@ -3,8 +3,8 @@ import json
 import tasks
 import server/scenarios { TestClient, becomes_true, checkpoint }
 import ./scenes {
-  add_planner, amend, between, cancel, during, execute, is_clash, is_renamed, listed_ids, log_in,
-  mailed, night_of, rename, sign_off, skip_to, with_earlier_bookings,
+  add_planner, amend, cancel, execute, is_clash, is_renamed, listed_ids, log_in, mailed, night_of,
+  rename, sign_off, skip_to, try_booking, with_earlier_bookings,
 }
 
 with scenarios
@@ -32,10 +32,10 @@ test "a stored clash is shown, and may be kept, but not added to or made again" 
     })
 
     (ann, june) = (log_in("admin"), night_of("2027-06-16"))
-    longer = amend(ann, 1, revision: 1, during(june, "01:00", "07:00"))
+    longer = amend(ann, 1, revision: 1, june.during("01:00", "07:00"))
     expect longer.status() == 200 and longer.json_at("clashes_with") == "[2]"
-    expect is_clash(amend(ann, 1, revision: 2, june.replace("16T06:00", "17T02:00")), [3])
-    expect is_clash(ann.post("/possessions", june), [1, 2])
+    expect is_clash(amend(ann, 1, revision: 2, june.ending("2027-06-17T02:00:00Z")), [3])
+    expect is_clash(try_booking(ann, june), [1, 2])
 
     expect amend(ann, 1, revision: 2, night_of("2027-06-18")).status() == 200
     expect [1, 2, 3].all(id => clashes_of(ann, id) == "[]")
@@ -71,7 +71,7 @@ test "a pending amendment may keep a clash only if that's still there at its sig
   other_steps_aside = each(false, true)
   with_double_booking(() => {
     ann = add_planner("ann")
-    since_january = night_of("2027-06-16").replace("06-16T01:00", "01-13T01:00")
+    since_january = night_of("2027-06-16").starting("2027-01-13T01:00:00Z")
     held = amend(ann, 1, revision: 1, since_january)
     expect held.status() == 202 and held.json_at("clashes_with") == "[]"
 
@@ -99,17 +99,17 @@ test "a booking that an earlier release held, though it clashed, can't be signed
 
 test "only the lowest 100 clashes are shown, but an amendment may keep them all and adds none" {
   june = night_of("2027-06-16")
-  with_earlier_bookings(List.filled(120, copy june) + [during(june, "06:00", "09:00")], () => {
+  with_earlier_bookings(List.filled(120, copy june) + [june.during("06:00", "09:00")], () => {
     planner = log_in("admin")
     lowest = List.filled_by(101, i => i + 1)
-    expect amend(planner, 1, revision: 1, during(june, "00:00", "06:00")).status() == 200
+    expect amend(planner, 1, revision: 1, june.during("00:00", "06:00")).status() == 200
     expect clashes_of(planner, 1) == json.encode(lowest[1..])
     expect planner.get("/possessions?limit=2").json_at("items.0.clashes_with")
       == json.encode(lowest[1..])
     expect clashes_of(planner, 120) == json.encode(lowest[..100])
 
-    expect is_clash(planner.post("/possessions", june), lowest[..100])
-    expect is_clash(amend(planner, 1, revision: 2, during(june, "01:00", "07:00")), [121])
+    expect is_clash(try_booking(planner, june), lowest[..100])
+    expect is_clash(amend(planner, 1, revision: 2, june.during("01:00", "07:00")), [121])
   })
 }
 
@@ -141,13 +141,13 @@ test "when possessions that clash are canceled at once, the one that's left no l
 
 test "a possession is listed as clashing until its last clash has ended" {
   june = night_of("2027-06-16")
-  plans = [june, during(june, "01:00", "02:00"), during(june, "05:00", "06:00")]
+  plans = [june, june.during("01:00", "02:00"), june.during("05:00", "06:00")]
   with_earlier_bookings(plans, () => {
     planner = log_in("admin")
     expect cancel(planner, 2, revision: 1).status() == 200
     expect listed_ids(planner, "is_clashing=true") == [1, 3] and clashes_of(planner, 1) == "[3]"
 
-    expect amend(planner, 3, revision: 1, during(june, "06:00", "07:00")).status() == 200
+    expect amend(planner, 3, revision: 1, june.during("06:00", "07:00")).status() == 200
     expect listed_ids(planner, "is_clashing=true").is_empty()
   })
 }
