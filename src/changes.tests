@@ -1,8 +1,8 @@
 import tasks
 import server/scenarios { becomes_true, checkpoint, consistently, last_as_reply, wait }
 import ./scenes {
-  add_planner, amend, ann_and_bo, book, booked, cancel, is_conflict, is_renamed, log_in, mailed,
-  night_of, notices_of, skip_to, with_server,
+  add_planner, amend, ann_and_bo, book, cancel, is_conflict, is_renamed, log_in, mailed, night_of,
+  notices_of, skip_to, with_server,
 }
 
 with scenarios
@@ -10,7 +10,7 @@ with scenarios
 test "before the freeze a change is saved at once, and the next notice carries it" {
   with_server(() => {
     (planner, since) = (log_in("admin"), checkpoint())
-    id = book(planner, "2027-06-16")
+    id = book(planner, night_of("2027-06-16"))
     amended = amend(planner, id, revision: 1, night_of("2027-06-17", "Down Main"))
     expect amended.status() == 200 and amended.int_at("revision") == 2
 
@@ -31,7 +31,7 @@ test "before the freeze a change is saved at once, and the next notice carries i
 test "each amendment within the week reissues the furthest notice, and the next keeps its day" {
   with_server(() => {
     (ann, _) = ann_and_bo()
-    (since, a) = (checkpoint(), booked(ann, night_of("2027-02-26")))
+    (since, a) = (checkpoint(), book(ann, night_of("2027-02-26")))
     skip_to("2027-01-09T09:00:00Z")
     expect becomes_true(5s, () => mailed(since).size == 2)
 
@@ -60,7 +60,7 @@ test "each amendment within the week reissues the furthest notice, and the next 
 test "an amendment is reissued only if there's been a notice, and once even if it's repeated" {
   with_server(() => {
     (ann, _) = ann_and_bo()
-    (since, a) = (checkpoint(), booked(ann, night_of("2027-06-16", "Up Mn")))
+    (since, a) = (checkpoint(), book(ann, night_of("2027-06-16", "Up Mn")))
     moved = night_of("2027-06-17", "Up Mn")
     expect amend(ann, a, revision: 1, moved).status() == 200
     skip_to("2027-03-19T23:59:00Z")
@@ -93,7 +93,7 @@ test "an amendment is reissued only if there's been a notice, and once even if i
 test "a cancellation is mailed to those who've had a notice, and is the end of it" {
   with_server(() => {
     (planner, since) = (log_in("admin"), checkpoint())
-    id = book(planner, "2027-05-19")
+    id = book(planner, night_of("2027-05-19"))
     expect cancel(planner, id, revision: 1).json_at("is_canceled") == "true"
     expect becomes_true(
       5s,
@@ -112,7 +112,7 @@ test "a cancellation is mailed to those who've had a notice, and is the end of i
 test "a change that changes nothing, or is to no possession, is refused" {
   with_server(() => {
     planner = log_in("admin")
-    id = book(planner, "2027-06-16")
+    id = book(planner, night_of("2027-06-16"))
     expect amend(planner, id, revision: 1, night_of("2027-06-16")).contains("unchanged")
     expect amend(planner, id + 1, revision: 1, night_of("2027-06-17")).status() == 404
     expect planner.get("/changes").int_at("items.size") == 1
@@ -123,7 +123,7 @@ test "the same plan written another way is no change, but a line in other capita
   with_server(() => {
     (ann, _) = ann_and_bo()
     march = night_of("2027-03-10", "Up Mn")
-    (since, a) = (checkpoint(), booked(ann, march))
+    (since, a) = (checkpoint(), book(ann, march))
     rewritten = march.between("12m 40ch", "14m 5ch")
       .starting("2027-03-10T02:00:00+01:00")
       .ending("2027-03-10T07:00:00+01:00")
@@ -142,7 +142,7 @@ test "the same plan written another way is no change, but a line in other capita
 test "when two planners edit at once, neither overwrites the other" {
   with_server(() => {
     planners = [log_in("admin"), add_planner("ann")]
-    id = book(planners[0], "2027-06-16")
+    id = book(planners[0], night_of("2027-06-16"))
     statuses = simulate(only: [], () => {
       tasks.map_index(
         2,
@@ -159,7 +159,7 @@ test "when two planners edit at once, neither overwrites the other" {
 test "a booking that's repeated under one idempotency key is saved once" {
   with_server(() => {
     planner = log_in("admin").with_header("idempotency-key", "k")
-    expect book(planner, "2027-05-19") == book(planner, "2027-05-19")
+    expect book(planner, night_of("2027-05-19")) == book(planner, night_of("2027-05-19"))
     expect planner.get("/notices").int_at("items.size") == 1
   })
 }

@@ -2,7 +2,7 @@
 import tasks
 import server/scenarios { Reply, TestClient, becomes_true, checkpoint, wait }
 import ./scenes {
-  amend, ann_and_bo, booked, cancel, column, is_clash, log_in, mailed, night_of, notices_of,
+  amend, ann_and_bo, book, cancel, column, is_clash, log_in, mailed, night_of, notices_of, pending,
   saved_rows, sign_off, skip_to, try_booking, with_server,
 }
 
@@ -12,16 +12,16 @@ test "a booking is refused if it shares a line, a mileage and a moment with a po
   with_server(() => {
     (ann, bo) = ann_and_bo()
     june = night_of("2027-06-16")
-    a = booked(ann, june)
+    a = book(ann, june)
 
     (before, respelled) = (saved_rows(), night_of("2027-06-16", " up  MAIN"))
     expect is_clash(try_booking(bo, respelled.between("14m 05ch", "15m 00ch")), [a])
     expect saved_rows() == before
 
-    b = booked(bo, respelled.between("14m 06ch", "15m 00ch"))
+    b = book(bo, respelled.between("14m 06ch", "15m 00ch"))
     expect bo.get("/possessions/{b}").text_at("plan.line") == " up  MAIN"
-    c = booked(bo, june.during("06:00", "09:00"))
-    for line in ["Down Main", "Up-Main"] { _ = booked(bo, night_of("2027-06-16", line)) }
+    c = book(bo, june.during("06:00", "09:00"))
+    for line in ["Down Main", "Up-Main"] { _ = book(bo, night_of("2027-06-16", line)) }
 
     across = june.between("13m 00ch", "14m 40ch").during("05:59", "06:01")
     expect is_clash(try_booking(bo, across), [a, b, c])
@@ -31,23 +31,23 @@ test "a booking is refused if it shares a line, a mileage and a moment with a po
 test "mileages are compared as distances, and a possession may end just as another starts" {
   with_server(() => {
     (planner, june) = (log_in("admin"), night_of("2027-06-16"))
-    a = booked(planner, june)
+    a = book(planner, june)
     for (low, high) in [("9m 79ch", "12m 40ch"), ("2m 0ch", "100m 0ch"), ("13m 0ch", "13m 0ch")] {
       expect is_clash(try_booking(planner, june.between(low, high)), [a])
     }
 
     early = june.during("00:00", "01:00")
     expect is_clash(try_booking(planner, early.ending("2027-06-16T01:00:00.001Z")), [a])
-    _ = booked(planner, early)
-    _ = booked(planner, june.between("9m 79ch", "12m 39ch"))
-    _ = booked(planner, june.between("120m 0ch", "9999m 79ch"))
+    _ = book(planner, early)
+    _ = book(planner, june.between("9m 79ch", "12m 39ch"))
+    _ = book(planner, june.between("120m 0ch", "9999m 79ch"))
   })
 }
 
 test "names differ unless it's only in the case of A to Z or in spare spaces" {
   with_server(() => {
     planner = log_in("admin")
-    a = booked(planner, night_of("2027-06-16", "Llŷn Branch Iz"))
+    a = book(planner, night_of("2027-06-16", "Llŷn Branch Iz"))
     for same in ["LLŷN BRANCH IZ", "llŷn branch iz", "  Llŷn     Branch  Iz   "] {
       expect is_clash(try_booking(planner, night_of("2027-06-16", same)), [a])
     }
@@ -63,7 +63,7 @@ test "names differ unless it's only in the case of A to Z or in spare spaces" {
       "Llŷn Branch",
       "Llŷn Branch %",
     ] {
-      _ = booked(planner, night_of("2027-06-16", other))
+      _ = book(planner, night_of("2027-06-16", other))
     }
   })
 }
@@ -72,7 +72,7 @@ test "an amendment can't move onto another possession until that's canceled" {
   with_server(() => {
     (ann, _) = ann_and_bo()
     june = night_of("2027-06-16")
-    (a, b) = (booked(ann, june), booked(ann, night_of("2027-06-17")))
+    (a, b) = (book(ann, june), book(ann, night_of("2027-06-17")))
     expect is_clash(amend(ann, b, revision: 1, june), [a])
     expect ann.get("/possessions/{b}").int_at("revision") == 1
     expect amend(ann, b, revision: 2, june).text_at("code") == "out_of_date"
@@ -90,9 +90,8 @@ test "an amendment can't move onto another possession until that's canceled" {
 test "every other refusal comes before a clash" {
   with_server(() => {
     (planner, june) = (log_in("admin"), night_of("2027-06-16"))
-    _ = booked(planner, june)
-    (gone, held) =
-      (booked(planner, night_of("2027-06-17")), booked(planner, night_of("2027-06-18")))
+    _ = book(planner, june)
+    (gone, held) = (book(planner, night_of("2027-06-17")), book(planner, night_of("2027-06-18")))
     expect cancel(planner, gone, revision: 1).status() == 200
     expect amend(planner, held, revision: 1, night_of("2027-03-10")).status() == 202
 
@@ -105,10 +104,10 @@ test "every other refusal comes before a clash" {
 test "a booking that was refused can be sent again under its idempotency key" {
   with_server(() => {
     (planner, june) = (log_in("admin"), night_of("2027-06-16"))
-    (a, keyed) = (booked(planner, june), planner.with_header("idempotency-key", "k"))
+    (a, keyed) = (book(planner, june), planner.with_header("idempotency-key", "k"))
     expect is_clash(try_booking(keyed, june), [a])
     expect cancel(planner, a, revision: 1).status() == 200
-    expect booked(keyed, june) == booked(keyed, june)
+    expect book(keyed, june) == book(keyed, june)
   })
 }
 
@@ -116,7 +115,7 @@ test "when a track is booked and moved onto at once, one possession gets it" {
   set_time_limit(5m)
   with_server(() => {
     planner = log_in("admin")
-    moved = booked(planner, night_of("2027-09-16"))
+    moved = book(planner, night_of("2027-09-16"))
     replies = simulate(only: [], () => {
       tasks.map_index(3, i => {
         plan = night_of("2027-09-15", if i == 1 { "UP MAIN" } else { "Up Main" })
@@ -131,15 +130,9 @@ test "when a track is booked and moved onto at once, one possession gets it" {
 
 // ## Sign-offs
 
-// Returns the id of a change that's been held, with nothing in its way.
-fn held(reply: Reply) -> Int {
-  expect reply.status() == 202 and reply.json_at("clashes_with") == "[]"
-  reply.int_at("id")
-}
-
 // Ann books possession 1 for March 10, and it's frozen by March 1.
 fn with_march_frozen() -> (TestClient, TestClient) {
-  _ = booked(ann_and_bo().0, night_of("2027-03-10"))
+  _ = book(ann_and_bo().0, night_of("2027-03-10"))
   skip_to("2027-03-01T09:00:00Z")
   expect becomes_true(5s, () => notices_of(1).size == 3)
   (log_in("ann"), log_in("bo"))
@@ -150,12 +143,12 @@ test "a possession keeps its track until its cancellation or its move is signed 
   with_server(() => {
     (ann, bo) = with_march_frozen()
     change =
-      held(if cancels { cancel(ann, 1, 1) } else { amend(ann, 1, 1, night_of("2027-06-16")) })
+      pending(if cancels { cancel(ann, 1, 1) } else { amend(ann, 1, 1, night_of("2027-06-16")) })
     expect is_clash(try_booking(bo, night_of("2027-03-10")), [1])
     expect bo.get("/changes?status=pending").int_at("items.size") == 1
 
     expect sign_off(bo, change).status() == 200
-    _ = held(try_booking(bo, night_of("2027-03-10")))
+    _ = pending(try_booking(bo, night_of("2027-03-10")))
   })
 }
 
@@ -163,8 +156,8 @@ test "a sign-off that would clash is refused, and can be tried again until it la
   clears_the_way = each(true, false)
   with_server(() => {
     (ann, bo) = ann_and_bo()
-    first = held(try_booking(ann, night_of("2027-01-13")))
-    second = held(try_booking(ann, night_of("2027-01-13")))
+    first = pending(try_booking(ann, night_of("2027-01-13")))
+    second = pending(try_booking(ann, night_of("2027-01-13")))
     signed = sign_off(bo, first)
     a = signed.int_at("possession_id")
     expect signed.json_at("clashes_with") == "[]"
@@ -180,7 +173,7 @@ test "a sign-off that would clash is refused, and can be tried again until it la
     expect column("select distinct possession_id from notice") == ["{a}"]
 
     if clears_the_way {
-      expect sign_off(bo, held(cancel(ann, a, revision: 1))).status() == 200
+      expect sign_off(bo, pending(cancel(ann, a, revision: 1))).status() == 200
       wait(10s)
       since = checkpoint()
       b = sign_off(bo, second).int_at("possession_id")
@@ -204,7 +197,7 @@ test "when a sign-off races a booking for the same track, one of them gets it" {
   (booking_delay, sign_off_delay) = each((0ms, 0ms), (200ms, 0ms), (0ms, 200ms))
   with_server(() => {
     (ann, bo) = with_march_frozen()
-    change = held(amend(ann, 1, revision: 1, night_of("2027-06-16")))
+    change = pending(amend(ann, 1, revision: 1, night_of("2027-06-16")))
     replies = simulate(only: [], () => {
       tasks.map_index(2, i => {
         wait(if i == 0 { booking_delay } else { sign_off_delay })

@@ -1,22 +1,17 @@
 import sql
 import server/scenarios { anonymous }
-import server/test_db
 import ./delivery { Status }
 import ./scenes {
-  add_planner, amend, book, cancel, column, log_in, night_of, sign_off, skip_to, stall_scheduler,
-  try_booking, with_earlier_bookings, with_server,
+  add_planner, amend, book, cancel, column, execute_together, log_in, night_of, sign_off, skip_to,
+  stall_scheduler, try_booking, with_earlier_bookings, with_server,
 }
 
 with scenarios
 
 // Runs statements as one transaction, as a faulty route might, and returns why it was refused.
 fn refusal_of(statements: [Sql]) -> Text {
-  with db.Pool = db.new_pool(), db.Db = test_db.of_scene() {
-    db.transaction(tx => {
-      for statement in statements { tx.execute(db.unchecked(statement)) }
-    }) catch e {
-      return if e.cause is :constraint(name) | :duplicate(name) { copy name } else { "{e}" }
-    }
+  execute_together(statements) catch e {
+    return if e.cause is :constraint(name) | :duplicate(name) { copy name } else { "{e}" }
   }
 
   "it was saved"
@@ -104,7 +99,7 @@ test "the database takes an unsigned booking or move up to the freeze, and not f
   (now, starts_at, is_frozen) = edges_of_the_freeze[each(0..edges_of_the_freeze.size)]
   is_move = each(false, true)
   with_server(() => {
-    if is_move { _ = book(log_in("admin"), "2028-06-14") }
+    if is_move { _ = book(log_in("admin"), night_of("2028-06-14")) }
     skip_to(now)
     refusal = if is_move { unsigned_move(starts_at) } else { unsigned_booking(starts_at) }
     expect refusal.contains(if is_frozen { "late_change_is_signed_off" } else { "it was saved" })
@@ -122,7 +117,7 @@ test "the server and the database agree on where the freeze begins" {
 
 test "the database refuses an unsigned move out of a frozen week, though the final notice is late" {
   with_server(() => {
-    _ = book(log_in("admin"), "2027-06-16")
+    _ = book(log_in("admin"), night_of("2027-06-16"))
     stall_scheduler()
     skip_to("2027-05-29T12:00:00Z")
     expect unsigned_move("2028-06-14T01:00:00Z").contains("late_change_is_signed_off")
@@ -155,7 +150,7 @@ test "the database refuses to undo a signed-off change, or a cancellation" {
     expect refusal_of(["update possession set revision = 1, line = 'Up Main'"])
       .contains("possession_is_revised_in_turn")
 
-    expect cancel(ann, book(ann, "2027-09-01"), revision: 1).status() == 200
+    expect cancel(ann, book(ann, night_of("2027-09-01")), revision: 1).status() == 200
     expect refusal_of([
       "update possession set revision = 3, is_canceled = false where id = 2",
       record_as_saved,
@@ -194,9 +189,9 @@ test "the database refuses a booking or a move that makes a clash" {
   (starts_at, ends_at) = ("2027-06-16 {start}Z", "2027-06-16 {end}Z")
   plan: Sql = "{line}, {low}, {high}, {starts_at}::timestamptz, {ends_at}::timestamptz"
   with_server(() => {
-    _ = book(log_in("admin"), "2027-06-16")
+    _ = book(log_in("admin"), night_of("2027-06-16"))
     refusal = if is_move {
-      _ = book(log_in("admin"), "2027-06-17")
+      _ = book(log_in("admin"), night_of("2027-06-17"))
       refusal_of([
         "update possession set (revision, line, from_mileage, to_mileage, starts_at, ends_at) = (2, {plan}) where id = 2",
         record_as_saved,
@@ -265,7 +260,7 @@ fn refusal_of_move(ids: [Int], line: Str) -> Text {
 test "the database refuses to edit or remove a pending change, even as it's decided" {
   with_server(() => {
     hold_a_change()
-    _ = book(log_in("admin"), "2027-09-01")
+    _ = book(log_in("admin"), night_of("2027-09-01"))
     edits: List<Sql> = [
       "line = 'Up Goods'",
       "from_mileage = '1m 00ch'",
@@ -297,7 +292,7 @@ test "the database refuses to edit or remove a pending change, even as it's deci
 test "the database refuses to edit or remove a notice that has been issued" {
   with_server(() => {
     hold_a_change()
-    _ = book(log_in("admin"), "2027-09-01")
+    _ = book(log_in("admin"), night_of("2027-09-01"))
     edits: List<Sql> = [
       "subject = 'Nothing to see'",
       "body = body || ' '",
@@ -341,7 +336,7 @@ test "the database takes only a final notice of the same possession as a sign-of
 
     // Nor can it go ahead of the sign-off, or announce a change that needed none.
     expect refusal_of([add_notice(1, "final", 2)]).contains("sign_off_has_final_reissue")
-    expect book(log_in("admin"), "2027-03-24") == 3
+    expect book(log_in("admin"), night_of("2027-03-24")) == 3
     expect refusal_of([add_notice(3, "final", 4)]).contains("sign_off_has_final_reissue")
 
     expect refusal_of([take_change, sign_off_change, add_notice(1, "final", 2)]) == "it was saved"
@@ -350,7 +345,7 @@ test "the database takes only a final notice of the same possession as a sign-of
 
 test "the database refuses a notice until its due day begins" {
   with_server(() => {
-    id = book(log_in("admin"), "2028-06-14")
+    id = book(log_in("admin"), night_of("2028-06-14"))
     notice = add_notice(id, "provisional", none, due_on: "2027-05-29")
     skip_to("2027-05-28T22:59:58Z")
     expect refusal_of([notice]).contains("notice_is_not_early")
@@ -363,7 +358,7 @@ test "the database refuses a notice until its due day begins" {
 
 // No job mails this notice, so only the test changes its status.
 fn add_idle_notice(line: Str = "Up Main") {
-  id = book(log_in("admin"), "2028-06-14", line)
+  id = book(log_in("admin"), night_of("2028-06-14", line))
   expect refusal_of([add_notice(id, "provisional", none)]) == "it was saved"
 }
 

@@ -2,19 +2,17 @@ import server/scenarios {
   Checkpoint, becomes_true, checkpoint, consistently, kill, listen_at, send_sigterm, set_peer,
   start, wait, write,
 }
-import ./scenes { book, column, execute, log_in, mailed, skip_to, with_server }
+import ./scenes { Draft, book, execute, log_in, mailed, night_of, skip_to, statuses, with_server }
 
 with scenarios
 
-// The provisional notice for this day is overdue when a scene begins, and the confirmed one isn't.
-const soon: Str = "2027-05-19"
-
-fn statuses() -> List<Text> { column("select status from notice order by id") }
+// Its provisional notice is overdue when a scene begins, and its confirmed one isn't.
+const soon: Draft = night_of("2027-05-19")
 
 test "a notice is mailed on its due day, as it was issued" {
   with_server(() => {
     since = checkpoint()
-    _ = book(log_in("admin"), "2027-06-16")
+    _ = book(log_in("admin"), night_of("2027-06-16"))
     skip_to("2027-03-19T23:59:55Z")
     expect consistently(4s, () => mailed(since).is_empty())
     expect becomes_true(5s, () => statuses() == ["sent"])
@@ -125,7 +123,7 @@ test "whatever fails, a notice is issued once, never mailed twice, and never los
   set_time_limit(10m)
   with_server(() => {
     since = checkpoint()
-    _ = book(log_in("admin"), "2027-06-16")
+    _ = book(log_in("admin"), night_of("2027-06-16"))
     skip_to("2027-03-19T23:59:59Z")
     simulate(() => wait(3s))
 
@@ -145,7 +143,7 @@ test "whatever fails, a notice is issued once, never mailed twice, and never los
 test "the server starts, and sends its notice, even if it loses the database as it starts" {
   with_server(() => {
     since = checkpoint()
-    _ = book(log_in("admin"), "2027-06-16")
+    _ = book(log_in("admin"), night_of("2027-06-16"))
     skip_to("2027-03-19T23:59:59Z")
 
     // A power failure, and then every connection is reset, twice.

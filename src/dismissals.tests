@@ -3,8 +3,8 @@ import tasks
 import server/scenarios { TestClient, becomes_true, checkpoint, start, wait }
 import ./relay { FakeRelay, Objection, Relay }
 import ./scenes {
-  book, booked, cancel, column, execute, log_in, name_admin, night_of, saved_rows, sign_off,
-  skip_to, try_booking, with_own_relay,
+  book, book_against, cancel, column, execute, log_in, name_admin, night_of, saved_rows, sign_off,
+  skip_to, statuses, try_booking, with_own_relay,
 }
 
 with scenarios, Relay = FakeRelay.new()
@@ -13,22 +13,10 @@ const provisional: Str = "Possession 1: provisional notice, version 1"
 const canceled: Str = "CANCELED Possession 1: provisional notice, version 2"
 const try_later: Str = "451 4.3.0 Try again later"
 
-fn statuses() -> List<Text> { column("select status from notice order by id") }
-
 // The reply's status, or its code if it's a conflict.
 fn dismiss(planner: TestClient, id: Int) -> Text {
   reply = planner.post("/notices/{id}/dismiss", "")
   if reply.status() == 409 { reply.text_at("code") } else { "{reply.status()}" }
-}
-
-// Only the provisional notice is due. Returns once the relay has reached the objection's step.
-fn book_against(objection: Objection) -> TestClient {
-  skip_to("2027-01-07T09:00:00Z")
-  planner = log_in("admin")
-  Relay.object(objection)
-  _ = book(planner, "2027-03-24")
-  expect becomes_true(5s, () => Relay.objections() > 0)
-  planner
 }
 
 // The next try is then minutes away.
@@ -107,7 +95,7 @@ test "when dismissals race a try, the notice is either dismissed once or mailed 
   with_own_relay(() => {
     planner = log_in("admin")
     Relay.object(Objection { step: :data, reply: "354 go on", delay: 2s })
-    _ = book(planner, "2027-05-19")
+    _ = book(planner, night_of("2027-05-19"))
     expect cancel(planner, 1, revision: 1).status() == 200
     wait(head_start)
     replies = simulate(only: [], () => tasks.map_index(2, _ => dismiss(planner, 1)))
@@ -133,10 +121,10 @@ test "whichever notices are dismissed, the rest go once and in order, and the la
   with_own_relay(() => {
     planner = log_in("admin")
     Relay.object(Objection { step: :text, reply: try_later })
-    _ = book(planner, "2027-04-07")
+    _ = book(planner, night_of("2027-04-07"))
     expect scenes.amend(planner, 1, revision: 1, scenes.night_of("2027-04-14")).status() == 200
     expect cancel(planner, 1, revision: 2).status() == 200
-    _ = book(planner, "2027-05-19")
+    _ = book(planner, night_of("2027-05-19"))
     wait(3s)
 
     ids = column("select id from notice where possession_id = 1 order by id")
@@ -199,11 +187,11 @@ test "a refused notice can be dismissed once there's a later one, and an unconfi
     skip_to("2027-01-07T09:00:00Z")
     ann = log_in("admin")
     Relay.object(Objection { step: :text, reply: "550 No" })
-    a = booked(ann, night_of("2027-03-10", "Up Mn"))
+    a = book(ann, night_of("2027-03-10", "Up Mn"))
     expect becomes_true(5s, () => statuses() == ["refused"])
 
     Relay.object(Objection { step: :text, reply: "", hangs_up: true })
-    _ = booked(ann, night_of("2027-03-11", "Up Mn"))
+    _ = book(ann, night_of("2027-03-11", "Up Mn"))
     expect becomes_true(5s, () => statuses() == ["refused", "unconfirmed"])
     expect dismiss(ann, 1) == "must_resend" and dismiss(ann, 2) == "204"
 

@@ -1,7 +1,7 @@
 // Finding possessions by their line, their week and whether they're canceled.
 import server/scenarios
 import ./scenes {
-  add_planner, ann_and_bo, booked, cancel, listed_ids, log_in, night_of, sign_off, try_booking,
+  add_planner, ann_and_bo, book, cancel, listed_ids, log_in, night_of, sign_off, try_booking,
   with_server,
 }
 
@@ -10,9 +10,9 @@ with scenarios
 test "possessions are filtered by line, week and cancellation, in any combination" {
   with_server(() => {
     (ann, _) = ann_and_bo()
-    a = booked(ann, night_of("2027-06-11").during("22:00", "23:00"))  // It ends at UK midnight.
-    b = booked(ann, night_of("2027-06-11", "Down Main").during("22:00", "23:01"))
-    c = booked(ann, night_of("2027-06-16"))
+    a = book(ann, night_of("2027-06-11").during("22:00", "23:00"))  // It ends at UK midnight.
+    b = book(ann, night_of("2027-06-11", "Down Main").during("22:00", "23:01"))
+    c = book(ann, night_of("2027-06-16"))
     expect cancel(ann, c, revision: 1).status() == 200
 
     expect listed_ids(ann, "week=2027-06-16") == [b, c]
@@ -31,9 +31,9 @@ test "possessions are filtered by line, week and cancellation, in any combinatio
 test "a week ends at midnight in the UK, even if the clocks have changed since it began" {
   with_server(() => {
     (ann, _) = ann_and_bo()
-    before_midnight = booked(ann, night_of("2027-04-02").during("22:59", "23:00"))
-    after_midnight = booked(ann, night_of("2027-04-02").during("23:00", "23:01"))
-    still_friday = booked(ann, night_of("2027-11-05").during("23:30", "23:59"))
+    before_midnight = book(ann, night_of("2027-04-02").during("22:59", "23:00"))
+    after_midnight = book(ann, night_of("2027-04-02").during("23:00", "23:01"))
+    still_friday = book(ann, night_of("2027-11-05").during("23:30", "23:59"))
     expect listed_ids(ann, "week=2027-03-27") == [before_midnight]
     expect listed_ids(ann, "week=2027-04-03") == [after_midnight]
     expect listed_ids(ann, "week=2027-10-30") == [still_friday]
@@ -88,8 +88,8 @@ test "a filter's bad value is refused by the filter's name" {
 test "a name that isn't a filter's is ignored" {
   with_server(() => {
     (ann, _) = ann_and_bo()
-    a = booked(ann, night_of("2027-06-16", "Up Mn"))
-    b = booked(ann, night_of("2027-06-17", "Up Mn"))
+    a = book(ann, night_of("2027-06-16", "Up Mn"))
+    b = book(ann, night_of("2027-06-17", "Up Mn"))
     expect cancel(ann, a, revision: 1).status() == 200
     expect listed_ids(ann, "is_canceled=false") == [b]
     expect listed_ids(ann, "is_cancelled=false") == [a, b]

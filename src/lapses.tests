@@ -2,13 +2,11 @@
 import time
 import server/scenarios { Reply, becomes_true, checkpoint, wait }
 import ./scenes {
-  add_planner, amend, cancel, column, log_in, mailed, night_of, notices_of, saved_rows, sign_off,
-  skip_to, try_booking, with_server,
+  add_planner, amend, cancel, column, is_conflict, log_in, mailed, night_of, notices_of, saved_rows,
+  sign_off, skip_to, try_booking, with_server,
 }
 
 with scenarios
-
-fn is_lapsed(reply: Reply) -> Bool { reply.status() == 409 and reply.text_at("code") == "lapsed" }
 
 // Ann books possession 1 for this day, in January.
 fn begin_with(day: Str) {
@@ -33,7 +31,7 @@ test "a forgotten change can't be signed off, and the possession keeps its notic
     (ann, bo) = (log_in("ann"), log_in("bo"))
     own = sign_off(ann, 2)
     expect own.status() == 403 and own.text_at("code") == "own_change"
-    expect is_lapsed(sign_off(bo, 2))
+    expect is_conflict(sign_off(bo, 2), "lapsed")
     expect bo.get("/changes/2").text_at("status") == "pending"
     expect bo.get("/possessions/1").int_at("revision") == 1
     expect amend(bo, 1, revision: 1, night_of("2027-09-16")).text_at("code") == "change_pending"
@@ -62,7 +60,7 @@ test "a change can be signed off until its plan ends, and proposed afresh once i
     if is_in_time {
       expect sign_off(bo, 2).status() == 200
     } else {
-      expect is_lapsed(sign_off(bo, 2)) and notices_of(1).is_empty()
+      expect is_conflict(sign_off(bo, 2), "lapsed") and notices_of(1).is_empty()
       expect ann.post("/changes/2/reject", "").status() == 200
       expect amend(ann, 1, revision: 1, night_of("2027-03-10")).status() == 202
       expect sign_off(bo, 3).status() == 200
@@ -92,7 +90,8 @@ test "a cancellation never lapses, nor a booking that was for the past, though A
     expect sign_off(bo, 2).status() == 200
     wait(5s)
     expect mailed(since) == ["CANCELED Possession 1: final notice, version 2 (Up Main)"]
-    expect is_lapsed(sign_off(bo, 3)) and bo.get("/possessions").int_at("items.size") == 1
+    expect is_conflict(sign_off(bo, 3), "lapsed")
+      and bo.get("/possessions").int_at("items.size") == 1
     expect sign_off(bo, 4).int_at("possession_id") == 2
   })
 }
@@ -135,7 +134,7 @@ test "a change is saved just if its time didn't run out while it waited" (
     before = saved_rows()
     reply = sign_off(log_in("bo"), 2)
     if kind != :cancellation and proposed < 0 <= signed {
-      expect saved_rows() == before and is_lapsed(reply)
+      expect saved_rows() == before and is_conflict(reply, "lapsed")
     } else {
       expect reply.status() == 200
       expect column("select stage from notice where change_id = 2") == ["final"]

@@ -1,8 +1,8 @@
 // Which names a line may be given.
 import server/scenarios { Reply, becomes_true, checkpoint }
 import ./scenes {
-  add_planner, amend, ann_and_bo, blames, book, booked, cancel, execute_together, id_of, log_in,
-  mailed, night_of, skip_to, try_booking, with_server,
+  add_planner, amend, ann_and_bo, blames, book, cancel, execute_together, id_of, log_in, mailed,
+  night_of, skip_to, try_booking, with_server,
 }
 
 with scenarios
@@ -14,7 +14,7 @@ fn blames_line(reply: Reply) -> Bool {
 test "a line can't be booked or renamed with no letter or digit" {
   with_server(() => {
     planner = log_in("admin")
-    id = book(planner, "2027-05-19")
+    id = book(planner, night_of("2027-05-19"))
     for name in ["\u{200B}", "\u{3164}", "-", " ", ""] {
       expect blames_line(try_booking(planner, night_of("2027-05-19", name)))
       expect blames_line(amend(planner, id, revision: 1, night_of("2027-05-19", name)))
@@ -30,7 +30,7 @@ test "a line can't be booked or renamed with no letter or digit" {
 test "an amendment blames a long name on `plan.line`, and checks for a letter before its id" {
   with_server(() => {
     (ann, _) = ann_and_bo()
-    a = booked(ann, night_of("2027-06-16", "Up Mn"))
+    a = book(ann, night_of("2027-06-16", "Up Mn"))
     too_long = night_of("2027-06-16", "x".repeat(201))
     expect blames(try_booking(ann, too_long), "line")
     expect blames(amend(ann, a, revision: 1, too_long), "plan.line")

@@ -1,8 +1,8 @@
 import tasks
 import server/scenarios { TestClient, becomes_true, checkpoint, set_peer, wait }
 import ./scenes {
-  amend, ann_and_bo, book, booked, cancel, is_conflict, is_renamed, log_in, mailed, night_of,
-  rename, skip_to, with_server,
+  amend, ann_and_bo, book, cancel, is_conflict, is_renamed, log_in, mailed, night_of, rename,
+  skip_to, with_server,
 }
 
 with scenarios
@@ -15,7 +15,7 @@ test "a notice whose answer was lost is resent only on request, once, with the s
   with_server(() => {
     (planner, since) = (log_in("admin"), checkpoint())
     set_peer("smtp", :drop)
-    _ = book(planner, "2027-05-19")
+    _ = book(planner, night_of("2027-05-19"))
     expect first_notice_becomes(planner, "unconfirmed")
     set_peer("smtp", :ok)
     wait(1m)
@@ -35,7 +35,7 @@ test "a notice whose answer was lost is resent only on request, once, with the s
 test "a refused notice doesn't hold up the next, and can't be resent after it" {
   with_server(() => {
     set_peer("smtp", :status(550))
-    _ = book(log_in("admin"), "2027-05-19")
+    _ = book(log_in("admin"), night_of("2027-05-19"))
     expect first_notice_becomes(log_in("admin"), "refused")
 
     since = checkpoint()
@@ -54,7 +54,7 @@ test "a rename doesn't replace a refused notice, which is resent with the old na
   with_server(() => {
     (ann, bo) = ann_and_bo()
     set_peer("smtp", :status(550))
-    a = booked(ann, night_of("2027-03-10", "Up Mn"))
+    a = book(ann, night_of("2027-03-10", "Up Mn"))
     expect first_notice_becomes(ann, "refused")
 
     since = checkpoint()
@@ -75,7 +75,7 @@ test "an unconfirmed notice that a later one has replaced can only be dismissed,
   with_server(() => {
     (ann, _) = ann_and_bo()
     set_peer("smtp", :drop)
-    a = booked(ann, night_of("2027-03-10", "Up Mn"))
+    a = book(ann, night_of("2027-03-10", "Up Mn"))
     expect first_notice_becomes(ann, "unconfirmed")
 
     set_peer("smtp", :ok)

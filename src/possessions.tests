@@ -43,7 +43,7 @@ test "a possession shows its railway week, and when its notices are due" {
 
 test "a possession shows as frozen from the midnight that its freeze begins" {
   with_server(() => {
-    id = scenes.book(log_in("admin"), "2027-06-16")
+    id = scenes.book(log_in("admin"), night_of("2027-06-16"))
     skip_to("2027-05-28T22:59:55Z")
     planner = log_in("admin")
     expect planner.get("/possessions/{id}").json_at("is_frozen") == "false"
@@ -65,7 +65,7 @@ test "a possession shows as frozen just when a change is held, however late the 
   starts_on = Date { year: 2027, month: 6, day }
   today = starts_on.plus_days(-days_before) else panic("a test's dates are near")
   with_server(() => {
-    id = scenes.book(log_in("admin"), "{starts_on}")
+    id = scenes.book(log_in("admin"), night_of("{starts_on}"))
     if is_canceled {
       expect scenes.cancel(log_in("admin"), id, revision: 1).status() == 200
     }

@@ -1,7 +1,7 @@
 // What becomes of a notice when the relay says no.
 import server/scenarios { becomes_true, checkpoint, consistently, wait }
 import ./relay { FakeRelay, Objection, Relay }
-import ./scenes { book, cancel, column, log_in, skip_to, with_own_relay }
+import ./scenes { book, book_against, cancel, log_in, night_of, skip_to, statuses, with_own_relay }
 
 with scenarios, Relay = FakeRelay.new()
 
@@ -10,17 +10,6 @@ const confirmed: Str = "Possession 1: confirmed notice, version 1"
 const final: Str = "Possession 1: final notice, version 1"
 const filtered: Str = "554 5.7.1 Rejected by content filter"
 const not_authorized: Str = "550 5.7.1 Not authorized to post to this list"
-
-fn statuses() -> List<Text> { column("select status from notice order by id") }
-
-// The provisional notice is due at once, the confirmed one on 6 February and the final one on 6
-// March. Returns once the relay has objected.
-fn book_against(objection: Objection) {
-  skip_to("2027-01-07T09:00:00Z")
-  Relay.object(objection)
-  _ = book(log_in("admin"), "2027-03-24")
-  expect becomes_true(5s, () => Relay.objections() > 0)
-}
 
 fn first_is_listed_as_refused() -> Bool {
   planner = log_in("admin")
@@ -31,7 +20,7 @@ test "a notice whose text is turned down is refused after one try, and the later
   reply = each(filtered, "550 Message rejected", "554 Transaction failed")
   with_own_relay(() => {
     since = checkpoint()
-    book_against(Objection { step: :text, reply, if_text_has: provisional })
+    _ = book_against(Objection { step: :text, reply, if_text_has: provisional })
     expect first_is_listed_as_refused()
     expect since.was_logged("the relay refused notice 1") and since.was_logged("needs a planner")
 
@@ -50,7 +39,7 @@ test "a notice whose text is turned down is refused after one try, and the later
 
 test "a notice whose recipient is turned down isn't mailed until a planner resends it" {
   with_own_relay(() => {
-    book_against(Objection { step: :recipient, reply: not_authorized })
+    _ = book_against(Objection { step: :recipient, reply: not_authorized })
     expect first_is_listed_as_refused()
 
     Relay.put_right()
@@ -65,7 +54,7 @@ test "a notice whose recipient is turned down isn't mailed until a planner resen
 
 test "a notice that's resent before the relay is put right is refused again, after one more try" {
   with_own_relay(() => {
-    book_against(Objection { step: :recipient, reply: not_authorized })
+    _ = book_against(Objection { step: :recipient, reply: not_authorized })
     expect first_is_listed_as_refused()
 
     expect log_in("admin").post("/notices/1/resend", "").status() == 204
@@ -77,7 +66,7 @@ test "a notice that's resent before the relay is put right is refused again, aft
 
 test "a cancellation goes out at once, though the notice before it was turned down" {
   with_own_relay(() => {
-    book_against(Objection { step: :text, reply: filtered, if_text_has: provisional })
+    _ = book_against(Objection { step: :text, reply: filtered, if_text_has: provisional })
     expect cancel(log_in("admin"), 1, revision: 1).status() == 200
     expect becomes_true(5s, () => statuses() == ["refused", "sent"])
     expect relay.headings() == ["CANCELED Possession 1: provisional notice, version 2"]
@@ -86,7 +75,7 @@ test "a cancellation goes out at once, though the notice before it was turned do
 
 test "a notice is refused if the relay turns its recipient down and hangs up on the next command" {
   with_own_relay(() => {
-    book_against(Objection {
+    _ = book_against(Objection {
       step: :recipient,
       reply: not_authorized,
       hangs_up: true,
@@ -99,7 +88,7 @@ test "a notice is refused if the relay turns its recipient down and hangs up on 
 
 test "a notice waits if the sender's address is turned away, even in words that suit bad content" {
   with_own_relay(() => {
-    book_against(Objection { step: :sender, reply: "553 5.6.7 Sender's address not permitted" })
+    _ = book_against(Objection { step: :sender, reply: "553 5.6.7 Sender's address not permitted" })
     expect consistently(5s, () => statuses() == ["queued"])
 
     Relay.put_right()
@@ -110,7 +99,7 @@ test "a notice waits if the sender's address is turned away, even in words that 
 test "a notice that's put off for an hour is never refused, and then goes by itself" {
   with_own_relay(() => {
     since = checkpoint()
-    book_against(Objection { step: :text, reply: "451 4.3.0 Try again later" })
+    _ = book_against(Objection { step: :text, reply: "451 4.3.0 Try again later" })
     wait(1h)
     expect Relay.objections() > 1 and relay.headings().is_empty()
 
@@ -125,7 +114,7 @@ test "notices wait for a month while the relay turns away the login or the conne
     each((relay.Step.login, "535 5.7.8 Bad credentials"), (relay.Step.greeting, "554 No service"))
   with_own_relay(() => {
     since = checkpoint()
-    book_against(Objection { step, reply })
+    _ = book_against(Objection { step, reply })
     skip_to("2027-02-07T00:00:00Z")
     wait(5s)
     expect consistently(2m, () => statuses() == ["queued", "queued"])
@@ -179,7 +168,7 @@ test "whatever the relay replies, a notice is refused or waits, as the step and 
   set_time_limit(10m)
   with_own_relay(() => {
     Relay.object(Objection { step, reply: reply.text(), hangs_up, pipelines })
-    _ = book(log_in("admin"), "2027-04-07")
+    _ = book(log_in("admin"), night_of("2027-04-07"))
     wait(5s)
     expect Relay.objections() > 0
     Relay.put_right()
@@ -201,7 +190,7 @@ test "whatever the relay replies, a notice is refused or waits, as the step and 
 test "each code from 500 to 599 refuses a notice on the try that gets it" {
   step = each(relay.Step.recipient, relay.Step.data, relay.Step.text)
   with_own_relay(() => {
-    book_against(Objection { step, reply: "500 No" })
+    _ = book_against(Objection { step, reply: "500 No" })
     expect first_is_listed_as_refused()
 
     planner = log_in("admin")

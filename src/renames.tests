@@ -3,15 +3,19 @@ import tasks
 import time { Date }
 import server/scenarios { Reply, TestClient, anonymous, becomes_true, checkpoint, wait }
 import ./scenes {
-  add_planner, amend, ann_and_bo, blames, booked, cancel, id_of, is_clash, is_renamed, listed_ids,
-  log_in, mailed, night_of, notices_of, rename, saved_rows, sign_off, skip_to, stall_scheduler,
-  try_booking, with_earlier_bookings, with_server,
+  Draft, add_planner, amend, ann_and_bo, blames, book, cancel, id_of, is_clash, is_renamed,
+  listed_ids, log_in, mailed, night_of, notices_of, pending, rename, saved_rows, sign_off, skip_to,
+  stall_scheduler, try_booking, with_earlier_bookings, with_server,
 }
 
 with scenarios
 
-fn book(planner: TestClient, day: Str, line: Str = "Up Mn") -> Int {
-  booked(planner, night_of(day, line))
+// Two nights on the line that `rename` renames, unless it's given another.
+const june_16: Draft = night_of("2027-06-16", "Up Mn")
+const june_17: Draft = night_of("2027-06-17", "Up Mn")
+
+fn book_late(author: TestClient, signer: TestClient, day: Str) -> Int {
+  sign_off(signer, pending(try_booking(author, night_of(day, "Up Mn")))).int_at("possession_id")
 }
 
 // As in "Up Main 2".
@@ -23,8 +27,8 @@ fn line_and_revision(planner: TestClient, id: Int) -> Text {
 test "a rename amends each possession on the line, however it's spelled, and no other" {
   with_server(() => {
     (ann, bo) = ann_and_bo()
-    (a, b) = (book(ann, "2027-06-16"), book(ann, "2027-06-17", " up  MN"))
-    c = book(ann, "2027-06-16", "Down Mn")
+    (a, b) = (book(ann, june_16), book(ann, night_of("2027-06-17", " up  MN")))
+    c = book(ann, night_of("2027-06-16", "Down Mn"))
     expect is_renamed(rename(bo), [a, b], [])
 
     for (id, day) in [(a, "2027-06-16"), (b, "2027-06-17")] {
@@ -51,7 +55,7 @@ test "a rename mails nothing, and the next notice has the new name" {
   with_server(() => {
     (ann, bo) = ann_and_bo()
     since = checkpoint()
-    a = book(ann, "2027-03-10")
+    a = book(ann, night_of("2027-03-10", "Up Mn"))
     first = "Possession {a}: provisional notice, version 1 (Up Mn)"
     expect becomes_true(5s, () => mailed(since) == [first])
 
@@ -69,7 +73,8 @@ test "a rename mails nothing, and the next notice has the new name" {
 test "a rename can tidy a line's capitals, and leaves alone what's already right" {
   with_server(() => {
     (ann, bo) = ann_and_bo()
-    (a, b) = (book(ann, "2027-06-16", "Up Main"), book(ann, "2027-06-17", "UP MAIN"))
+    (a, b) =
+      (book(ann, night_of("2027-06-16", "Up Main")), book(ann, night_of("2027-06-17", "UP MAIN")))
     expect is_renamed(rename(bo, "up main", "Up Main"), [b], [])
     expect [a, b].map(id => line_and_revision(ann, id)) == ["Up Main 1", "Up Main 2"]
   })
@@ -78,12 +83,11 @@ test "a rename can tidy a line's capitals, and leaves alone what's already right
 test "a possession with a change pending isn't renamed until that's decided" {
   with_server(() => {
     (ann, bo) = ann_and_bo()
-    (a, b) = (book(ann, "2027-06-16"), book(ann, "2027-06-17"))
-    held = amend(ann, a, revision: 1, night_of("2027-01-13", "Up Mn"))
-    expect held.status() == 202
-    expect is_renamed(rename(bo), [b], [a], [held.int_at("id")])
+    (a, b) = (book(ann, june_16), book(ann, june_17))
+    x = pending(amend(ann, a, revision: 1, night_of("2027-01-13", "Up Mn")))
+    expect is_renamed(rename(bo), [b], [a], [x])
 
-    path = "/changes/{held.int_at("id")}"
+    path = "/changes/{x}"
     expect ann.get(path).text_at("status") == "pending"
     expect ann.get(path).text_at("change.plan.line") == "Up Mn"
     expect ann.post("{path}/reject", "").status() == 200
@@ -94,10 +98,9 @@ test "a possession with a change pending isn't renamed until that's decided" {
 test "a possession that's canceled or over keeps its name, and isn't listed" {
   with_server(() => {
     (ann, bo) = ann_and_bo()
-    a = book(ann, "2027-06-16")
+    a = book(ann, june_16)
     expect cancel(ann, a, revision: 1).status() == 200
-    held = try_booking(ann, night_of("2027-01-02", "Up Mn"))
-    b = sign_off(bo, held.int_at("id")).int_at("possession_id")
+    b = book_late(ann, bo, "2027-01-02")
 
     expect is_renamed(rename(bo), [], [])
     expect [a, b].map(id => line_and_revision(ann, id)) == ["Up Mn 2", "Up Mn 1"]
@@ -111,7 +114,7 @@ test "a rename lists every possession, even more than a page" {
     first = Date { year: 2027, month: 6, day: 16 }
     var ids = List<Int>()
     for days in 0..250 {
-      ids.push(book(ann, "{Date.from_day_number(first.day_number() + days)}"))
+      ids.push(book(ann, night_of("{Date.from_day_number(first.day_number() + days)}", "Up Mn")))
     }
 
     expect is_renamed(rename(bo), ids.sorted(), [])
@@ -122,7 +125,7 @@ test "a rename lists every possession, even more than a page" {
 test "a rename with a bad name, or without a login, changes nothing" {
   with_server(() => {
     (ann, bo) = ann_and_bo()
-    a = book(ann, "2027-06-16")
+    a = book(ann, june_16)
     before = saved_rows()
     for name in ["-", "x".repeat(201), "", "Up\nMain", "Up\u{0}Main"] {
       expect blames(rename(bo, to: name), "to")
@@ -145,7 +148,10 @@ test "a frozen possession isn't renamed, from the moment of its freeze until it 
   is_scheduler_late = each(false, true)
   with_server(() => {
     _ = ann_and_bo()
-    (a, b) = (book(log_in("ann"), "2027-03-10"), book(log_in("ann"), "2027-03-13"))
+    (a, b) = (
+      book(log_in("ann"), night_of("2027-03-10", "Up Mn")),
+      book(log_in("ann"), night_of("2027-03-13", "Up Mn")),
+    )
     skip_to("2027-02-19T23:59:00Z")
     expect is_renamed(rename(log_in("bo"), to: "Up mn"), [a, b], [])
 
@@ -168,9 +174,8 @@ test "a frozen possession isn't renamed, from the moment of its freeze until it 
 test "a possession that was put off after its freeze isn't renamed" {
   with_server(() => {
     (ann, bo) = ann_and_bo()
-    held = try_booking(ann, night_of("2027-01-13", "Up Mn"))
-    a = sign_off(bo, held.int_at("id")).int_at("possession_id")
-    put_off = amend(ann, a, revision: 1, night_of("2027-06-16", "Up Mn"))
+    a = book_late(ann, bo, "2027-01-13")
+    put_off = amend(ann, a, revision: 1, june_16)
     expect sign_off(bo, put_off.int_at("id")).status() == 200
 
     before = saved_rows()
@@ -181,7 +186,7 @@ test "a possession that was put off after its freeze isn't renamed" {
 test "a notice that's overdue goes before a rename, and the next has the new name" {
   with_server(() => {
     (ann, _) = ann_and_bo()
-    (since, a) = (checkpoint(), book(ann, "2027-06-16"))
+    (since, a) = (checkpoint(), book(ann, june_16))
     stall_scheduler()
     skip_to("2027-03-20T00:00:00Z")
     expect is_renamed(rename(log_in("bo")), [a], [])
@@ -200,7 +205,7 @@ test "a notice that's overdue goes before a rename, and the next has the new nam
 test "a pending booking, or a pending move onto the line, is listed, and keeps its name" {
   with_server(() => {
     (ann, bo) = ann_and_bo()
-    (a, b) = (book(ann, "2027-06-16"), book(ann, "2027-06-16", "Down Main"))
+    (a, b) = (book(ann, june_16), book(ann, night_of("2027-06-16", "Down Main")))
     booking = pending(try_booking(ann, night_of("2027-01-13", "Up Mn")))
     move = pending(amend(ann, b, revision: 1, night_of("2027-01-14", "Up Mn")))
 
@@ -211,16 +216,6 @@ test "a pending booking, or a pending move onto the line, is listed, and keeps i
 }
 
 // ## Pending changes
-
-// Returns the id of the change that's waiting for a sign-off.
-fn pending(reply: Reply) -> Int {
-  expect reply.status() == 202
-  reply.int_at("id")
-}
-
-fn book_late(author: TestClient, signer: TestClient, day: Str) -> Int {
-  sign_off(signer, pending(try_booking(author, night_of(day, "Up Mn")))).int_at("possession_id")
-}
 
 test "a rename lists a pending booking on the old name, even once it has lapsed" {
   with_server(() => {
@@ -243,7 +238,7 @@ test "a rename lists a pending booking on the old name, even once it has lapsed"
 test "a pending move holds its possession back, but is listed by the line that it proposes" {
   with_server(() => {
     (ann, bo) = ann_and_bo()
-    a = book(ann, "2027-06-16")
+    a = book(ann, june_16)
     x = pending(amend(ann, a, revision: 1, night_of("2027-01-13", "Down Mn")))
     _ = pending(try_booking(ann, night_of("2027-01-14", "Up Main")))
     expect is_renamed(rename(bo), [], [a], [])
@@ -269,8 +264,8 @@ test "a possession that's in a pending move's way isn't renamed until that's dec
   with_server(() => {
     (ann, bo) = ann_and_bo()
     a = book_late(ann, bo, "2027-01-13")
-    x = pending(amend(ann, a, revision: 1, night_of("2027-06-16", "Up Mn")))
-    (b, c) = (book(ann, "2027-06-16"), book(ann, "2027-06-17"))
+    x = pending(amend(ann, a, revision: 1, june_16))
+    (b, c) = (book(ann, june_16), book(ann, june_17))
     expect is_clash(sign_off(bo, x), [b])
 
     expect is_renamed(rename(bo), [c], [a, b], [x])
@@ -284,15 +279,14 @@ test "a possession that's in a pending move's way isn't renamed until that's dec
 test "a rename and a sign-off agree on what's in the way, at the edges of a plan" {
   with_server(() => {
     (ann, bo) = ann_and_bo()
-    june = night_of("2027-06-16", "Up Mn")
-    x = pending(try_booking(ann, june.starting("2027-01-13T01:00:00Z")))
+    x = pending(try_booking(ann, june_16.starting("2027-01-13T01:00:00Z")))
     ids = [
-      june.between("12m 40ch", "12m 40ch"),
-      june.between("14m 05ch", "14m 05ch"),
-      june.between("9m 00ch", "12m 39ch"),
-      june.between("14m 06ch", "100m 00ch"),
-      june.during("06:00", "07:00"),
-    ].map(plan => booked(ann, plan))
+      june_16.between("12m 40ch", "12m 40ch"),
+      june_16.between("14m 05ch", "14m 05ch"),
+      june_16.between("9m 00ch", "12m 39ch"),
+      june_16.between("14m 06ch", "100m 00ch"),
+      june_16.during("06:00", "07:00"),
+    ].map(plan => book(ann, plan))
 
     expect is_clash(sign_off(bo, x), ids[..2])
     expect is_renamed(rename(bo), ids[2..], ids[..2], [x])
@@ -303,12 +297,11 @@ test "all that's in a pending booking's way stays on its line, though only 100 a
   set_time_limit(120s)
   with_server(() => {
     (ann, bo) = ann_and_bo()
-    june = night_of("2027-06-16", "Up Mn")
-    since_january = june.starting("2027-01-13T01:00:00Z").between("0m 00ch", "119m 00ch")
+    since_january = june_16.starting("2027-01-13T01:00:00Z").between("0m 00ch", "119m 00ch")
     x = pending(try_booking(ann, since_january))
     var ids = List<Int>()
     for miles in 0..=120 {
-      ids.push(booked(ann, june.between("{miles}m 00ch", "{miles}m 40ch")))
+      ids.push(book(ann, june_16.between("{miles}m 00ch", "{miles}m 40ch")))
     }
 
     expect is_renamed(rename(bo, to: "UP MN"), ids, [], [x])
@@ -321,10 +314,10 @@ test "all that's in a pending booking's way stays on its line, though only 100 a
 test "a possession that would clash on its new line isn't renamed until the way is clear" {
   with_server(() => {
     (ann, bo) = ann_and_bo()
-    (a, b) = (book(ann, "2027-06-16"), book(ann, "2027-06-17"))
-    in_the_way = booked(ann, night_of("2027-06-16", "UP MAIN").between("14m 05ch", "15m 00ch"))
-    _ = booked(ann, night_of("2027-06-17").between("14m 06ch", "15m 00ch"))
-    _ = booked(ann, night_of("2027-06-17").during("06:00", "07:00"))
+    (a, b) = (book(ann, june_16), book(ann, june_17))
+    in_the_way = book(ann, night_of("2027-06-16", "UP MAIN").between("14m 05ch", "15m 00ch"))
+    _ = book(ann, night_of("2027-06-17", "Up Main").between("14m 06ch", "15m 00ch"))
+    _ = book(ann, night_of("2027-06-17", "Up Main").during("06:00", "07:00"))
     expect is_renamed(rename(bo), [b], [a])
     expect line_and_revision(ann, a) == "Up Mn 1"
     expect ann.get("/changes?possession_id={a}").int_at("items.size") == 1
@@ -336,7 +329,7 @@ test "a possession that would clash on its new line isn't renamed until the way 
 
 test "possessions that were stored with a clash are renamed together, and still show it" {
   to = each("Up Main", "UP MN")
-  with_earlier_bookings(List.filled(2, night_of("2027-06-16", "Up Mn")), () => {
+  with_earlier_bookings(List.filled(2, june_16), () => {
     planner = log_in("admin")
     expect is_renamed(rename(planner, to: to), [1, 2], [])
     expect listed_ids(planner, "is_clashing=true") == [1, 2]
@@ -345,8 +338,11 @@ test "possessions that were stored with a clash are renamed together, and still 
 }
 
 test "a stored clash stays on its line if only one of its possessions could be renamed" {
-  june = night_of("2027-06-16", "Up Mn")
-  plans = [june, june.during("05:00", "06:00"), night_of("2027-06-16").during("01:00", "02:00")]
+  plans = [
+    june_16,
+    june_16.during("05:00", "06:00"),
+    night_of("2027-06-16", "Up Main").during("01:00", "02:00"),
+  ]
   with_earlier_bookings(plans, () => {
     planner = log_in("admin")
     expect is_renamed(rename(planner), [], [1, 2])
@@ -356,12 +352,11 @@ test "a stored clash stays on its line if only one of its possessions could be r
 
 // On June 16, possession 2 clashes with 1 and with 3. Possession 4 is for June 17.
 fn with_chain_of_clashes(scene: fn()) {
-  june = night_of("2027-06-16", "Up Mn")
   plans = [
-    june,
-    june.between("14m 00ch", "15m 00ch"),
-    june.between("15m 00ch", "16m 00ch"),
-    night_of("2027-06-17", "Up Mn"),
+    june_16,
+    june_16.between("14m 00ch", "15m 00ch"),
+    june_16.between("15m 00ch", "16m 00ch"),
+    june_17,
   ]
 
   with_earlier_bookings(plans, scene)
@@ -383,7 +378,7 @@ test "a chain of clashes stays together while one has a change pending, and then
 test "a chain of clashes stays together if one would make a new clash, but can be respelled apart" {
   with_chain_of_clashes(() => {
     (ann, bo) = (add_planner("ann"), add_planner("bo"))
-    _ = booked(ann, night_of("2027-06-16").between("15m 40ch", "17m 00ch"))
+    _ = book(ann, night_of("2027-06-16", "Up Main").between("15m 40ch", "17m 00ch"))
     expect is_renamed(rename(bo), [4], [1, 2, 3])
 
     x = pending(amend(ann, 1, revision: 1, night_of("2027-01-13", "Up Mn")))
@@ -393,12 +388,11 @@ test "a chain of clashes stays together if one would make a new clash, but can b
 }
 
 test "all that clashes with a frozen possession stays on its line, though only 100 are shown" {
-  june = night_of("2027-06-16", "Up Mn")
-  plans = List.filled(120, copy june) + [
-    june.starting("2027-01-13T01:00:00Z"),
-    june.during("05:00", "07:00"),
-    june.during("06:00", "08:00"),
-    june.during("08:00", "09:00"),
+  plans = List.filled(120, copy june_16) + [
+    june_16.starting("2027-01-13T01:00:00Z"),
+    june_16.during("05:00", "07:00"),
+    june_16.during("06:00", "08:00"),
+    june_16.during("08:00", "09:00"),
   ]
 
   with_earlier_bookings(plans, () => {
@@ -429,10 +423,10 @@ test "a stored name with no letter or digit can be renamed, to the longest that'
 test "a rename that's repeated with its idempotency key gets its first reply" {
   with_server(() => {
     (ann, bo) = ann_and_bo()
-    (a, retrying) = (book(ann, "2027-06-16"), bo.with_header("idempotency-key", "tidy-up-1"))
+    (a, retrying) = (book(ann, june_16), bo.with_header("idempotency-key", "tidy-up-1"))
     expect is_renamed(rename(retrying), [a], [])
 
-    b = book(ann, "2027-06-17")
+    b = book(ann, june_17)
     expect is_renamed(rename(retrying), [a], [])
     expect [a, b].map(id => line_and_revision(ann, id)) == ["Up Main 2", "Up Mn 1"]
   })
@@ -442,7 +436,7 @@ type Rival = booking | amendment | proposal | same_rename | other_rename
 
 fn Rival.send(self, planner: TestClient) -> Reply {
   match self {
-    :booking => try_booking(planner, night_of("2027-06-16"))
+    :booking => try_booking(planner, night_of("2027-06-16", "Up Main"))
     :amendment => amend(planner, 1, revision: 1, night_of("2027-06-18", "Down Main"))
     :proposal => amend(planner, 1, revision: 1, night_of("2027-01-13", "Up Mn"))
     :same_rename => rename(planner)
@@ -455,8 +449,9 @@ test "when a rename races another change, one of them comes first" {
   rival = each(Rival.all)
   with_server(() => {
     (ann, bo) = ann_and_bo()
-    expect [book(ann, "2027-06-16"), book(ann, "2027-06-17")] == [1, 2]
-    expect [book(ann, "2027-06-16", "Up M"), book(ann, "2027-06-19", "Up M")] == [3, 4]
+    expect [book(ann, june_16), book(ann, june_17)] == [1, 2]
+    expect [book(ann, night_of("2027-06-16", "Up M")), book(ann, night_of("2027-06-19", "Up M"))]
+      == [3, 4]
     replies = simulate(only: [], () => {
       tasks.map_index(2, i => if i == 0 { rename(bo) } else { rival.send(ann) })
     })
@@ -507,11 +502,11 @@ test "when a rename races a change that would hold one back, a chain of clashes 
 test "when a rename races a move into a pending booking's way, it comes first or leaves that" {
   set_time_limit(5m)
   with_server(() => {
-    (planner, june) = (log_in("admin"), night_of("2027-06-16", "Up Mn"))
-    x = pending(try_booking(planner, june.starting("2027-03-10T01:00:00Z")))
-    a = book(planner, "2027-06-17")
+    planner = log_in("admin")
+    x = pending(try_booking(planner, june_16.starting("2027-03-10T01:00:00Z")))
+    a = book(planner, june_17)
     replies = simulate(only: [], () => {
-      tasks.map_index(2, i => if i == 0 { rename(planner) } else { amend(planner, a, 1, june) })
+      tasks.map_index(2, i => if i == 0 { rename(planner) } else { amend(planner, a, 1, june_16) })
     })
 
     if replies[1].status() == 200 {

@@ -11,7 +11,7 @@ import server/scenarios {
 import server/test_db
 import ./database
 import ./main
-import ./relay
+import ./relay { Objection, Relay }
 
 pub const password: Str = "a password for tests"
 
@@ -156,10 +156,17 @@ pub fn try_booking(planner: TestClient, plan: Draft) -> Reply {
 }
 
 // Books a possession ahead of its freeze, and returns its id.
-pub fn book(planner: TestClient, day: Str, line: Str = "Up Main") -> Int {
-  booked = try_booking(planner, night_of(day, line))
-  expect booked.status() == 201
-  booked.int_at("id")
+pub fn book(planner: TestClient, plan: Draft) -> Int {
+  reply = try_booking(planner, plan)
+  expect reply.status() == 201
+  reply.int_at("id")
+}
+
+// Returns the id of a change that has just been held for a sign-off, with nothing in its way.
+pub fn pending(reply: Reply) -> Int {
+  expect reply.status() == 202 and reply.text_at("status") == "pending"
+  expect reply.json_at("clashes_with") == "[]"
+  reply.int_at("id")
 }
 
 pub fn amend(planner: TestClient, id: Int, revision: Int, plan: Draft) -> Reply {
@@ -237,18 +244,27 @@ pub fn mailed(since: Checkpoint) -> List<Text> {
   since.outgoing_calls("MAIL operations@example.com").map(call => call.header("subject"))
 }
 
+// Every notice's status, in order.
+pub fn statuses() -> List<Text> { column("select status from notice order by id") }
+
+// For a scene `with_own_relay`. It books possession 1, whose provisional notice is due at once, its
+// confirmed one on February 6 and its final one on March 6. It returns the planner once the relay
+// has reached the objection's step.
+pub fn book_against(objection: Objection) -> TestClient {
+  skip_to("2027-01-07T09:00:00Z")
+  planner = log_in("admin")
+  Relay.object(objection)
+  _ = book(planner, night_of("2027-03-24"))
+  expect becomes_true(5s, () => Relay.objections() > 0)
+  planner
+}
+
 // ## Clashes
 
 // Goes back to January 7, and adds two planners.
 pub fn ann_and_bo() -> (TestClient, TestClient) {
   skip_to("2027-01-07T09:00:00Z")
   (add_planner("ann"), add_planner("bo"))
-}
-
-pub fn booked(planner: TestClient, plan: Draft) -> Int {
-  reply = try_booking(planner, plan)
-  expect reply.status() == 201
-  reply.int_at("id")
 }
 
 pub fn is_conflict(reply: Reply, code: Str) -> Bool {

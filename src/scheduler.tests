@@ -8,7 +8,7 @@ with scenarios
 
 test "each notice is issued at midnight on its due day, and not a moment before" {
   with_server(() => {
-    id = book(log_in("admin"), "2027-06-16")
+    id = book(log_in("admin"), night_of("2027-06-16"))
     var expected = List<Text>()
     for (eve, notice) in [
       ("2027-03-19T23:59:55Z", "provisional 1"),
@@ -28,7 +28,7 @@ test "each notice is issued at midnight on its due day, and not a moment before"
 
 test "notices that fell due while the server was off are issued when it starts" {
   with_server(() => {
-    id = book(log_in("admin"), "2027-06-16")
+    id = book(log_in("admin"), night_of("2027-06-16"))
     kill()
     skip_to("2027-05-10T12:00:00Z")
     start([])
@@ -43,7 +43,7 @@ test "notices that fell due while the server was off are issued when it starts" 
 test "a notice that the scheduler is late with goes before a change, and shows the old plan" {
   (day, due_on) = each(("2027-12-01", "2027-09-04"), ("2027-06-17", "2027-03-20"))
   with_server(() => {
-    id = book(log_in("admin"), "2027-06-16")
+    id = book(log_in("admin"), night_of("2027-06-16"))
     stall_scheduler()
     skip_to("2027-03-20T12:00:00Z")
     moved = amend(log_in("admin"), id, revision: 1, night_of(day, "Down Main"))
@@ -57,7 +57,7 @@ test "a notice that the scheduler is late with goes before a change, and shows t
 
 test "a possession is frozen on its day, and skips no notice, however late the scheduler is" {
   with_server(() => {
-    id = book(add_planner("ann"), "2027-06-16")
+    id = book(add_planner("ann"), night_of("2027-06-16"))
     stall_scheduler()
     skip_to("2027-05-29T12:00:00Z")
     held = cancel(log_in("ann"), id, revision: 1)
@@ -70,7 +70,7 @@ test "a possession is frozen on its day, and skips no notice, however late the s
 test "a notice gives the line, the mileages and the local times" {
   with_server(() => {
     planner = log_in("admin")
-    id = book(planner, "2027-05-19")
+    id = book(planner, night_of("2027-05-19"))
     expect becomes_true(5s, () => notices_of(id) == ["provisional 1"])
     expect planner.get("/notices?possession_id={id + 1}").int_at("items.size") == 0
     notice = planner.get("/notices/1")

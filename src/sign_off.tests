@@ -1,8 +1,8 @@
 import tasks
 import server/scenarios { Reply, becomes_true, checkpoint, kill, start, wait }
 import ./scenes {
-  add_planner, amend, book, cancel, column, log_in, mailed, night_of, notices_of, sign_off, skip_to,
-  try_booking, with_server,
+  add_planner, amend, book, cancel, log_in, mailed, night_of, notices_of, pending, sign_off,
+  skip_to, try_booking, with_server,
 }
 
 with scenarios
@@ -11,21 +11,16 @@ const usual_notices: List<Text> = ["provisional 1", "confirmed 1", "final 1"]
 
 // Books a possession on March 24, and moves on to its freeze, where its notices have all been sent.
 fn frozen_possession() -> Int {
-  id = book(log_in("admin"), "2027-03-24")
+  id = book(log_in("admin"), night_of("2027-03-24"))
   skip_to("2027-03-06T00:00:00Z")
-  expect becomes_true(10s, () => column("select status from notice") == ["sent", "sent", "sent"])
+  expect becomes_true(10s, () => scenes.statuses() == ["sent", "sent", "sent"])
   id
-}
-
-fn pending_id(reply: Reply) -> Int {
-  expect reply.status() == 202 and reply.text_at("status") == "pending"
-  reply.int_at("id")
 }
 
 test "the freeze begins with the final notice's due day" {
   with_server(() => {
     ann = add_planner("ann")
-    id = book(ann, "2027-03-24")
+    id = book(ann, night_of("2027-03-24"))
     skip_to("2027-03-05T23:59:58Z")
     expect amend(ann, id, revision: 1, night_of("2027-03-25")).status() == 200
     wait(2s)
@@ -37,7 +32,7 @@ test "a change after the freeze waits for a second planner, and is then reissued
   with_server(() => {
     (ann, bo, id) = (add_planner("ann"), add_planner("bo"), frozen_possession())
     since = checkpoint()
-    change = pending_id(amend(ann, id, revision: 1, night_of("2027-03-24", "Down Main")))
+    change = pending(amend(ann, id, revision: 1, night_of("2027-03-24", "Down Main")))
     expect bo.get("/changes?status=pending").int_at("items.size") == 1
 
     own = sign_off(log_in("ann"), change)
@@ -59,7 +54,7 @@ test "a change after the freeze waits for a second planner, and is then reissued
 test "a signer sees the change that they'd sign off, and can't sign once they're disabled" {
   with_server(() => {
     (ann, bo, id) = (add_planner("ann"), add_planner("bo"), frozen_possession())
-    change = pending_id(amend(ann, id, revision: 1, night_of("2027-03-25", "Down Main")))
+    change = pending(amend(ann, id, revision: 1, night_of("2027-03-25", "Down Main")))
     shown = bo.get("/changes/{change}")
     expect bo.get("/changes/{change + 1}").status() == 404
 
@@ -80,7 +75,7 @@ test "a change that races the final notice is either in it or held for a sign-of
   moment = "2027-03-05T23:59:59.{each(900, 950, 960, 970, 980)}Z"
   with_server(() => {
     planner = log_in("admin")
-    id = book(planner, "2027-03-24")
+    id = book(planner, night_of("2027-03-24"))
     wait(5s)
     skip_to(moment)
     status = simulate(
@@ -101,7 +96,7 @@ test "a change that races the final notice is either in it or held for a sign-of
 test "a cancellation after the freeze needs a sign-off too" {
   with_server(() => {
     (ann, id) = (add_planner("ann"), frozen_possession())
-    (since, change) = (checkpoint(), pending_id(cancel(ann, id, revision: 1)))
+    (since, change) = (checkpoint(), pending(cancel(ann, id, revision: 1)))
     expect ann.get("/possessions/{id}").json_at("is_canceled") == "false"
     expect sign_off(log_in("admin"), change).status() == 200
     wait(5s)
@@ -112,7 +107,7 @@ test "a cancellation after the freeze needs a sign-off too" {
 test "a late booking doesn't exist until it's signed off, and then has all three notices" {
   with_server(() => {
     ann = add_planner("ann")
-    change = pending_id(try_booking(ann, night_of("2027-03-19")))
+    change = pending(try_booking(ann, night_of("2027-03-19")))
     expect sign_off(ann, change).status() == 403
     expect ann.get("/possessions").int_at("items.size") == 0
 
@@ -126,8 +121,8 @@ test "a late booking doesn't exist until it's signed off, and then has all three
 test "a pending change holds off others until it's rejected, and then can't be signed off" {
   with_server(() => {
     (ann, admin) = (add_planner("ann"), log_in("admin"))
-    id = book(ann, "2027-09-01")
-    change = pending_id(amend(ann, id, revision: 1, night_of("2027-03-03")))
+    id = book(ann, night_of("2027-09-01"))
+    change = pending(amend(ann, id, revision: 1, night_of("2027-03-03")))
     expect amend(admin, id, revision: 1, night_of("2027-09-02")).contains("change_pending")
 
     expect ann.post("/changes/{change}/reject", "").text_at("status") == "rejected"
@@ -142,7 +137,7 @@ test "when planners decide a change at once, one decision counts" {
   with_server(() => {
     (ann, bo, admin, id) =
       (add_planner("ann"), add_planner("bo"), log_in("admin"), frozen_possession())
-    change = pending_id(amend(ann, id, revision: 1, night_of("2027-03-25")))
+    change = pending(amend(ann, id, revision: 1, night_of("2027-03-25")))
     calls = [(bo, "sign-off"), (admin, "sign-off"), (ann, "reject")]
     statuses = simulate(only: [], () => {
       tasks.map_index(3, i => calls[i].0.post("/changes/{change}/{calls[i].1}", "").status())
@@ -158,7 +153,7 @@ test "whatever fails during a sign-off, the change and its one reissue are saved
   set_time_limit(10m)
   with_server(() => {
     (ann, admin, id) = (add_planner("ann"), log_in("admin"), frozen_possession())
-    change = pending_id(amend(ann, id, revision: 1, night_of("2027-03-25")))
+    change = pending(amend(ann, id, revision: 1, night_of("2027-03-25")))
     _ = simulate(() => sign_off(admin, change))
 
     expect becomes_true(1m, () => sign_off(admin, change).end is :status(409))

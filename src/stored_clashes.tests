@@ -4,7 +4,7 @@ import tasks
 import server/scenarios { TestClient, becomes_true, checkpoint }
 import ./scenes {
   add_planner, amend, cancel, execute, is_clash, is_renamed, listed_ids, log_in, mailed, night_of,
-  rename, sign_off, skip_to, try_booking, with_earlier_bookings,
+  pending, rename, sign_off, skip_to, try_booking, with_earlier_bookings,
 }
 
 with scenarios
@@ -72,14 +72,13 @@ test "a pending amendment may keep a clash only if that's still there at its sig
   with_double_booking(() => {
     ann = add_planner("ann")
     since_january = night_of("2027-06-16").starting("2027-01-13T01:00:00Z")
-    held = amend(ann, 1, revision: 1, since_january)
-    expect held.status() == 202 and held.json_at("clashes_with") == "[]"
+    change = pending(amend(ann, 1, revision: 1, since_january))
 
     if other_steps_aside {
       expect amend(ann, 2, revision: 1, night_of("2027-06-15")).status() == 200
-      expect is_clash(sign_off(log_in("admin"), held.int_at("id")), [2])
+      expect is_clash(sign_off(log_in("admin"), change), [2])
     } else {
-      expect sign_off(log_in("admin"), held.int_at("id")).status() == 200
+      expect sign_off(log_in("admin"), change).status() == 200
       expect clashes_of(ann, 1) == "[2]"
     }
   })
