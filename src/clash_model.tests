@@ -1,4 +1,5 @@
-// Compares the service with a plain model of clashes, which is written from the ticket's words.
+// Compares the service with a plain model of clashes and renames. The model follows their rules in
+// README.md, and uses none of the service's code.
 import json
 import server/scenarios { Reply, TestClient }
 import ./scenes {
@@ -237,10 +238,7 @@ fn play(stored: [Track], steps: [Step]) {
   })
 }
 
-test "clashes follow the ticket, whatever was stored before" (
-  stored: [Track; 3],
-  steps: [Step; 8],
-) {
+test "clashes follow the model, whatever was stored before" (stored: [Track; 3], steps: [Step; 8]) {
   set_time_limit(10m)
   play(stored, steps)
 }
@@ -254,7 +252,7 @@ fn Proposal.step(self) -> Step {
 }
 
 // Steps that are drawn freely seldom leave a rename this much to deal with.
-test "renames follow the ticket, whatever is stored, pending or booked since" (
+test "renames follow the model, whatever is stored, pending or booked since" (
   stored: [Track; 4],
   proposals: [Proposal; 3],
   since: [Track; 3],
@@ -268,7 +266,7 @@ test "renames follow the ticket, whatever is stored, pending or booked since" (
   play(stored, proposals.map(it => it.step()) + since.map(track => Step.book(track)) + renames)
 }
 
-test "a rename of a line that's full of clashes follows the ticket" (
+test "a rename of a line that's full of clashes follows the model" (
   crowded: [(Miles, Hours); 5],
   other: (Miles, Hours),
 ) {

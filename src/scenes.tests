@@ -13,6 +13,8 @@ import ./database
 import ./main
 import ./relay { Objection, Relay }
 
+// ## Starting a scene
+
 pub const password: Str = "a password for tests"
 
 fn settings_with(smtp: Str) -> List<Text> {
@@ -78,6 +80,14 @@ pub fn with_earlier_bookings(plans: [Draft], scene: fn()) {
   })
 }
 
+// ## The clock
+
+fn moment(text: Str) -> Moment { time.parse(text) else panic("not a time") }
+
+pub fn skip_to(when: Str) { move_clock(moment(when) - Moment.from_ms(checkpoint().at)) }
+
+// ## Planners
+
 pub fn try_login(name: Str, typed: Str = password) -> Reply {
   body = json.object().put("name", "{name}@example.com").put("password", typed).finish()
   anonymous().post("/login", body)
@@ -107,6 +117,12 @@ pub fn add_planner(name: Str) -> TestClient {
   log_in(name)
 }
 
+// Goes back to January 7, and adds two planners.
+pub fn ann_and_bo() -> (TestClient, TestClient) {
+  skip_to("2027-01-07T09:00:00Z")
+  (add_planner("ann"), add_planner("bo"))
+}
+
 pub fn id_of(name: Str) -> Text {
   copy column("select id from st_member where name = {name} || '@example.com'")[0]
 }
@@ -117,6 +133,8 @@ pub fn disable(by: TestClient, name: Str) -> Reply {
 
 // Restarts the server with this person in ADMIN_EMAIL.
 pub fn name_admin(name: Str) { start(["ADMIN_EMAIL={name}@example.com"]) }
+
+// ## Plans
 
 // A plan as a planner types it, so it may be one that the service refuses.
 pub data Draft { line: Text, from_mileage: Text, to_mileage: Text, starts_at: Text, ends_at: Text }
@@ -151,6 +169,8 @@ pub fn Draft.as_shown(self) -> Text {
   json.encode(Draft { ..self, starts_at, ends_at })
 }
 
+// ## Requests
+
 pub fn try_booking(planner: TestClient, plan: Draft) -> Reply {
   planner.post("/possessions", json.encode(plan))
 }
@@ -159,13 +179,6 @@ pub fn try_booking(planner: TestClient, plan: Draft) -> Reply {
 pub fn book(planner: TestClient, plan: Draft) -> Int {
   reply = try_booking(planner, plan)
   expect reply.status() == 201
-  reply.int_at("id")
-}
-
-// Returns the id of a change that has just been held for a sign-off, with nothing in its way.
-pub fn pending(reply: Reply) -> Int {
-  expect reply.status() == 202 and reply.text_at("status") == "pending"
-  expect reply.json_at("clashes_with") == "[]"
   reply.int_at("id")
 }
 
@@ -186,6 +199,38 @@ pub fn rename(planner: TestClient, from: Str = "Up Mn", to: Str = "Up Main") -> 
   planner.post("/lines/rename", json.object().put("from", from).put("to", to).finish())
 }
 
+// The ids of the possessions that a query lists, over all of its pages.
+pub fn listed_ids(planner: TestClient, query: Str) -> List<Int> {
+  var ids = List<Int>(), after = ""
+  loop {
+    page = planner.get("/possessions?{query}{after}")
+    for index in 0..page.int_at("items.size") { ids.push(page.int_at("items.{index}.id")) }
+    next = json.parse(page.body).at("next").opt_text() else return ids
+    after = "&after={next}"
+  }
+}
+
+// ## Replies
+
+// Returns the id of a change that has just been held for a sign-off, with nothing in its way.
+pub fn pending(reply: Reply) -> Int {
+  expect reply.status() == 202 and reply.text_at("status") == "pending"
+  expect reply.json_at("clashes_with") == "[]"
+  reply.int_at("id")
+}
+
+pub fn blames(reply: Reply, field: Str) -> Bool {
+  reply.status() == 400 and reply.text_at("field") == field
+}
+
+pub fn is_conflict(reply: Reply, code: Str) -> Bool {
+  reply.status() == 409 and reply.text_at("code") == code
+}
+
+pub fn is_clash(reply: Reply, ids: [Int]) -> Bool {
+  is_conflict(reply, "clash") and reply.json_at("clashes_with") == json.encode(ids)
+}
+
 pub fn is_renamed(
   reply: Reply,
   renamed: [Int],
@@ -201,9 +246,7 @@ pub fn is_renamed(
         .finish()
 }
 
-fn moment(text: Str) -> Moment { time.parse(text) else panic("not a time") }
-
-pub fn skip_to(when: Str) { move_clock(moment(when) - Moment.from_ms(checkpoint().at)) }
+// ## The database
 
 // The one column of each row that a query returns.
 pub fn column(query: Sql) -> List<Text> { test_db.rows(query).map(row => row[0] else "null") }
@@ -234,18 +277,20 @@ pub fn saved_rows() -> List<Text> {
     + column("select subject from notice order by id")
 }
 
+// ## Notices
+
 // The notices that have been issued for a possession, in order, as in "final 2".
 pub fn notices_of(id: Int) -> List<Text> {
   column("select stage || ' ' || version from notice where possession_id = {id} order by id")
 }
 
+// Every notice's status, in order.
+pub fn statuses() -> List<Text> { column("select status from notice order by id") }
+
 // The subjects of the notices that have reached the relay, in order.
 pub fn mailed(since: Checkpoint) -> List<Text> {
   since.outgoing_calls("MAIL operations@example.com").map(call => call.header("subject"))
 }
-
-// Every notice's status, in order.
-pub fn statuses() -> List<Text> { column("select status from notice order by id") }
 
 // For a scene `with_own_relay`. It books possession 1, whose provisional notice is due at once, its
 // confirmed one on February 6 and its final one on March 6. It returns the planner once the relay
@@ -257,35 +302,4 @@ pub fn book_against(objection: Objection) -> TestClient {
   _ = book(planner, night_of("2027-03-24"))
   expect becomes_true(5s, () => Relay.objections() > 0)
   planner
-}
-
-// ## Clashes
-
-// Goes back to January 7, and adds two planners.
-pub fn ann_and_bo() -> (TestClient, TestClient) {
-  skip_to("2027-01-07T09:00:00Z")
-  (add_planner("ann"), add_planner("bo"))
-}
-
-pub fn is_conflict(reply: Reply, code: Str) -> Bool {
-  reply.status() == 409 and reply.text_at("code") == code
-}
-
-pub fn blames(reply: Reply, field: Str) -> Bool {
-  reply.status() == 400 and reply.text_at("field") == field
-}
-
-pub fn is_clash(reply: Reply, ids: [Int]) -> Bool {
-  is_conflict(reply, "clash") and reply.json_at("clashes_with") == json.encode(ids)
-}
-
-// The ids of the possessions that a query lists, over all of its pages.
-pub fn listed_ids(planner: TestClient, query: Str) -> List<Int> {
-  var ids = List<Int>(), after = ""
-  loop {
-    page = planner.get("/possessions?{query}{after}")
-    for index in 0..page.int_at("items.size") { ids.push(page.int_at("items.{index}.id")) }
-    next = json.parse(page.body).at("next").opt_text() else return ids
-    after = "&after={next}"
-  }
 }
