@@ -1,4 +1,56 @@
 // The tables, and the rules that Postgres itself enforces on them.
+//
+// The steps below are a history, and some have been replaced, so this list has what's in force
+// today. Each is defined by the step with its name, or else by the one in brackets. A test in
+// database.tests compares these names with a migrated database.
+//
+// Rules about a possession
+//   possession_starts_unbooked       It's inserted at revision 0.
+//   possession_is_revised_in_turn    It changes one revision at a time, until it's canceled.
+//   possession_is_as_last_changed    It matches the accepted change with its revision.
+//   frozen_change_is_signed_off      A change needs a sign-off once the final notice is issued.
+//   late_change_is_signed_off        So does one into or out of a week whose freeze has begun.
+//   freeze_is_for_good               It never forgets that its final notice was issued.
+//   no_new_clash                     It never gains a clash. [no_new_clash_in_a_statement]
+//
+// Rules about a change
+//   revision_counts_from_one         None is for revision 0.
+//   revision_is_made_once            A revision has at most one that's accepted. [create_change]
+//   one_change_pending               A possession has at most one that's pending. [create_change]
+//   signer_is_not_author             Its author can't sign it off. [create_change]
+//   lapsed_change_is_not_signed_off  It can only be rejected once its time has run out.
+//   sign_off_has_final_reissue       It has a final notice as its reissue just if it's signed off.
+//   change_is_as_proposed            An update can only sign it off or reject it.
+//   decision_is_final                It can only be updated while it's pending.
+//   change_is_kept                   It's never deleted.
+//
+// Rules about a notice
+//   version_is_issued_once           No version is recorded twice. [create_notice]
+//   change_is_reissued_once          No change has two reissues. [create_notice]
+//   notice_is_not_early              Only a reissue comes before its due date.
+//   notice_starts_queued             It's inserted as `queued`.
+//   notice_status_may_follow         Its status only changes as a try or a planner would change it.
+//   latest_notice_keeps_waiting      The latest isn't dismissed while it's `queued` or `refused`.
+//                                    [latest_refused_notice_keeps_waiting]
+//   notice_is_as_issued              Only its delivery status can be edited.
+//   notice_is_kept                   It's never deleted.
+//
+// Rules about an account
+//   an_admin_stays_enabled           The last enabled admin can't be disabled, or lose the role.
+//
+// Functions for statements and triggers to call
+//   line_key                         Names with the same key are one line. [create_track_functions]
+//   in_chains                        A mileage as a number. [create_track_functions]
+//   clash                            Whether two possessions clash. [no_new_clash]
+//   footprint                        What the GiST index holds for a possession. [create_has_clash]
+//   has_clash                        Whether a possession clashes with any. [create_has_clash]
+//   clashing_with                    The possessions that one clashes with. [create_clashing_with]
+//
+// Functions that run as triggers
+//   check_no_new_clash               Enforces no_new_clash. [no_new_clash_in_a_statement]
+//   check_notice_is_superseded       Enforces latest_notice_keeps_waiting.
+//                                    [latest_notice_keeps_waiting]
+//   clear_is_clashing                Keeps `is_clashing` up to date. [fill_is_clashing]
 import server/db
 import server/db_rules
 import server/idempotency_sql
@@ -116,6 +168,8 @@ pub Migrations is db.Schema {
       "old.reached is distinct from 'final' or new.reached = 'final'",
     ),
     db_rules.on_update("decision_is_final", "change", "old.status = 'pending'"),
+
+    // REPLACED by the step sign_off_has_final_reissue.
     db_rules.always(
       "signed_off_change_is_reissued",
       "change",
@@ -204,10 +258,9 @@ pub Migrations is db.Schema {
           check (change_id is not null or due_on <= (issued_at at time zone 'Europe/London')::date)
         """,
     ).ignorable(),
-
-    // Which statuses may follow which. A try's outcome is taken even if the notice wasn't marked as
-    // `sending`, because refusing to record a mail that has gone would have it sent again.
     db_rules.on_insert("notice_starts_queued", "notice", "new.status = 'queued'").ignorable(),
+
+    // REPLACED by the step notice_status_may_follow.
     db_rules.on_update(
       "notice_status_is_in_order",
       "notice",
@@ -239,8 +292,8 @@ pub Migrations is db.Schema {
         """,
     ).ignorable(),
 
-    // A waiting notice may be dismissed too, if it isn't its possession's latest. That part is a
-    // plain trigger, since a rule with a subquery would slow every write of a notice.
+    // PARTLY REPLACED. The function is in force, but today's trigger is in the step
+    // latest_refused_notice_keeps_waiting.
     db.step(
       "latest_notice_keeps_waiting",
       """
@@ -256,6 +309,9 @@ pub Migrations is db.Schema {
           execute function check_notice_is_superseded()
         """,
     ).ignorable(),
+
+    // Which statuses may follow which. A try's outcome is taken even if the notice wasn't marked as
+    // `sending`, because refusing to record a mail that has gone would have it sent again.
     db_rules.on_update(
       "notice_status_may_follow",
       "notice",
@@ -290,8 +346,8 @@ pub Migrations is db.Schema {
         """,
     ),
 
-    // A possession may keep a clash that it has, but can't gain one. At revision 0 it isn't booked
-    // yet, so it has none. This also stops an earlier build, which makes no check of its own.
+    // PARTLY REPLACED. The function `clash` is in force, and clashes.stet says what it has to agree
+    // with. Today's trigger and `check_no_new_clash` are in the step no_new_clash_in_a_statement.
     db.step(
       "no_new_clash",
       """
@@ -381,10 +437,13 @@ pub Migrations is db.Schema {
         """,
     ).ignorable(),
 
-    // `no_new_clash` now compares each pair with how both were before the statement, so two that
-    // move together keep their clash. One row is checked as it always was. For several, the lines
-    // are first read by the B-tree, since through a GiST index Postgres can miss a race for the
-    // track, and `execute` has the joins planned for this many rows.
+    // A possession may keep a clash that it has, but can't gain one. At revision 0 it isn't booked
+    // yet, so it has none. This also stops an earlier build, which makes no check of its own.
+    //
+    // Each pair is compared with how both were before the statement, so two that move together keep
+    // their clash. For several rows, the lines are first read by the B-tree, since through a GiST
+    // index Postgres can miss a race for the track, and `execute` has the joins planned for this
+    // many rows.
     db.step(
       "no_new_clash_in_a_statement",
       """
@@ -425,7 +484,8 @@ pub Migrations is db.Schema {
         """,
     ).ignorable(),
 
-    // A possession's latest notice can only be dismissed if it may have arrived.
+    // A possession's latest notice can only be dismissed if it may have arrived. This is a plain
+    // trigger, since a rule with a subquery would slow every write of a notice.
     db.step(
       "latest_refused_notice_keeps_waiting",
       """

@@ -53,6 +53,38 @@ test "the database refuses a write that breaks a rule" {
   })
 }
 
+// ## What's in force
+
+const source: Str = embed "database.stet"
+
+// A line of that list is indented by three spaces if it begins with a name.
+fn names_in_heading() -> List<Text> {
+  source.lines().filter_map(line => {
+    name = (try line.strip_prefix("//   ")).cut(' ').0
+    if name.is_empty() { none } else { copy name }
+  })
+}
+
+// server/db_rules makes a function st_rule_NAME for each rule. Other st_ names are the library's.
+const names_in_database: Sql = """
+  select name from (
+    select regexp_replace(proname, '^st_rule_', '') from pg_proc
+      where pronamespace = current_schema()::regnamespace
+    union select tgname from pg_trigger where not tgisinternal
+    union select conname from pg_constraint
+      where connamespace = current_schema()::regnamespace and contype in ('c', 'x')
+    union select indexname from pg_indexes
+      where schemaname = current_schema() and indexdef ~ '^CREATE UNIQUE' and indexname !~ '_pkey$'
+  ) it (name)
+  where name !~ '^st_'
+  """
+
+test "the heading of database.stet lists just the rules and functions that are in force" {
+  with_server(() => {
+    expect names_in_heading().sorted() == column(names_in_database).sorted()
+  })
+}
+
 // ## The freeze
 
 fn add_possession(revision: Int, starts_at: Str) -> Sql {
