@@ -19,6 +19,43 @@ fn dismiss(planner: TestClient, id: Int) -> Text {
   if reply.status() == 409 { reply.text_at("code") } else { "{reply.status()}" }
 }
 
+// What dismissing a notice gives while it's the latest, and once there's a later one.
+table Status  | as_latest: Str      | as_earlier: Str {
+  queued      | "nothing_to_settle" | "204"
+  sending     | "nothing_to_settle" | "nothing_to_settle"
+  sent        | "nothing_to_settle" | "nothing_to_settle"
+  unconfirmed | "204"               | "204"
+  refused     | "must_resend"       | "204"
+  dismissed   | "nothing_to_settle" | "nothing_to_settle"
+}
+
+// No job mails it, so only the test changes its status.
+fn add_idle_notice(version: Int) {
+  execute("""
+    insert into notice (possession_id, stage, version, due_on, subject, body)
+    values (1, 'provisional', {version}, '2027-02-20', '', '')
+    """)
+}
+
+test "a notice's status, and whether there's a later one, decide if it can be dismissed" {
+  (status, is_latest) = (each(Status.all), each(true, false))
+  with_own_relay(() => {
+    planner = log_in("admin")
+    _ = book(planner, night_of("2028-06-14"))
+    add_idle_notice(version: 1)
+    if not is_latest { add_idle_notice(version: 2) }
+    if status == :dismissed {
+      execute("update notice set status = 'unconfirmed' where id = 1")
+    }
+
+    execute("update notice set status = {status.name} where id = 1")
+
+    answer = if is_latest { status.as_latest } else { status.as_earlier }
+    expect dismiss(planner, 1) == answer
+    expect statuses()[0] == if answer == "204" { "dismissed" } else { status.name }
+  })
+}
+
 // The next try is then minutes away.
 fn wait_for_another_try() {
   tries = Relay.objections()

@@ -92,22 +92,20 @@ fn resend(_: SignedIn<Text>, edit tx: Tx, id: Int) {
 fn dismiss(_: SignedIn<Text>, edit tx: Tx, id: Int) {
   // It isn't locked yet, since a try that's being saved locks its job first, and then the notice.
   notice = error.found(tx.find<Notice>(access.notices(), id))
-  if notice.status == :refused and not is_superseded(edit tx, notice) {
-    fail error.conflict(
+  match notice.status {
+    :unconfirmed => {}
+    :queued | :refused if is_superseded(edit tx, notice) => {}
+    :refused => fail error.conflict(
       "This notice never went, and no later one has replaced it.",
       code: "must_resend",
     )
-  }
-
-  if notice.status == :queued and is_superseded(edit tx, notice) {
-    delivery.unqueue(edit tx, notice.possession_id, id)
-  } else if not notice.status.needs_planner() {
-    fail error.conflict(
+    :queued | :sending | :sent | :dismissed => fail error.conflict(
       "This notice is neither unconfirmed, refused, nor queued ahead of a later one.",
       code: "nothing_to_settle",
     )
   }
 
+  if notice.status == :queued { delivery.unqueue(edit tx, notice.possession_id, id) }
   tx.save(access.notices(), notice, Notice { ..copy notice, status: :dismissed })
 }
 
