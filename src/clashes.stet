@@ -1,11 +1,12 @@
-// Finds the possessions that close the same track at the same time.
+// Finds the possessions that close the same track at the same time, and refuses a change that
+// would make a new clash.
 import error
 import json { Json }
 import sql { Row }
 import server/db { Tx }
-import server/http
 import server/row
 import ./access
+import ./errors
 import ./lifecycle { Change }
 import ./plans { Plan }
 import ./scheduler { Stored }
@@ -57,9 +58,7 @@ pub fn in_the_way(edit tx: Tx, possession_id: Int?, change: Change) -> List<Int>
   lowest_ids(edit tx, others)
 }
 
-const attachment: Str = "clash"
-
-data Refusal is Json { error: Text, code: Text, clashes_with: List<Int> }
+data ClashReply is Json { error: Text, code: Text, clashes_with: List<Int> }
 
 // Refuses a change that would make a new clash. A booking has no `possession_id`.
 pub fn check(edit tx: Tx, possession_id: Int?, change: Change) {
@@ -73,15 +72,6 @@ pub fn check(edit tx: Tx, possession_id: Int?, change: Change) {
   if clashes_with.is_empty() { return }
 
   conflict = error.conflict("Another possession has that track at that time.", code: "clash")
-  body = Refusal { error: conflict.public_message(), code: conflict.client_code(), clashes_with }
-  fail error.with_attachment(conflict, attachment, json.encode(body).into_bytes())
-}
-
-// The library's reply to a failure has no room for `clashes_with`, so a clash carries its own.
-pub fn render_error(request: http.Request, failure: error.Error) -> http.Response {
-  if failure.attachments() is [(name, body)] and name == attachment {
-    return http.json(failure.status, body.utf8_lossy())
-  }
-
-  http.json_errors(request, failure)
+  body = ClashReply { error: conflict.public_message(), code: conflict.client_code(), clashes_with }
+  fail errors.with_body(conflict, json.encode(body))
 }

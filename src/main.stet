@@ -10,9 +10,9 @@ import server/session
 import server/session_sql
 import ./accounts
 import ./changes
-import ./clashes
 import ./database
 import ./delivery
+import ./errors
 import ./mailer { Mailer }
 import ./notices
 import ./possessions
@@ -73,7 +73,7 @@ pub fn main() {
         port,
         http_config,
         accounts.identify,
-        clashes.render_error,
+        errors.render,
         router => add_routes(edit router, outgoing),
       )
     }
