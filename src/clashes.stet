@@ -1,5 +1,13 @@
 // Finds the possessions that close the same track at the same time, and refuses a change that
 // would make a new clash.
+//
+// An overlap is defined in three places, which must agree. A test in clashes.tests compares them.
+// - `overlapping`, below, searches by a plan that may not be stored yet, and gives a planner the
+//   ids that are in its way.
+// - `clash`, in database.stet, compares two stored rows. With it Postgres refuses a new clash for
+//   itself, whatever this code does. It also decides `is_clashing`, and a rename's new clashes.
+// - `Plan.overlaps` compares two plans in memory, leaving their lines aside. A rename follows a
+//   chain of clashes by it with no further statement, and proofs can read it, which they can't SQL.
 import error
 import json { Json }
 import sql { Row }
@@ -17,6 +25,8 @@ data Other is Row { id: Int }
 
 // The live possessions that share some track and some time with a plan. They're found and sorted by
 // the B-tree possession_by_line, since through a GiST index Postgres can miss a race for the track.
+// Only that B-tree is in the order of `id + 0`. With a plain `id`, Postgres may walk the primary
+// key and work out every row's `line_key`, which is 30 times slower.
 fn overlapping(plan: Plan) -> sql.Rows<Other> {
   """
     select id + 0 as id from {access.possessions()}

@@ -2,8 +2,8 @@
 import tasks
 import server/scenarios { Reply, TestClient, becomes_true, checkpoint, wait }
 import ./scenes {
-  amend, ann_and_bo, book, cancel, column, is_clash, log_in, mailed, night_of, notices_of, pending,
-  saved_rows, sign_off, skip_to, try_booking, with_server,
+  Draft, amend, ann_and_bo, book, cancel, column, is_clash, log_in, mailed, night_of, notices_of,
+  pending, saved_rows, sign_off, skip_to, try_booking, with_earlier_bookings, with_server,
 }
 
 with scenarios
@@ -125,6 +125,43 @@ test "when a track is booked and moved onto at once, one possession gets it" {
 
     winner = replies.first_where(reply => reply.status() < 300) else panic("one is saved")
     expect replies.count(reply => is_clash(reply, [winner.int_at("id")])) == 2
+  })
+}
+
+// Every range of three mileages, in every stretch between four times.
+fn plans_that_touch() -> List<Draft> {
+  mileages = ["9m 79ch", "10m 00ch", "10m 01ch"]
+  times = ["01:00", "02:00", "03:00", "04:00"]
+  var drafts = List<Draft>()
+  for at, low in mileages {
+    for high in mileages[at..] {
+      track = night_of("2027-06-16").between(low, high)
+      for index, start in times {
+        drafts.append(times[index + 1..].map(end => track.during(start, end)))
+      }
+    }
+  }
+
+  drafts
+}
+
+test "the three definitions of an overlap agree" {
+  drafts = plans_that_touch()
+  stored = drafts.map(draft => json.decode<Plan>(json.encode(draft)))
+  ids = List.filled_by(stored.size, i => i + 1)
+  with_earlier_bookings(drafts, () => {
+    planner = log_in("admin")
+    for at, plan in stored {
+      in_memory = ids.filter(id => plan.overlaps(stored[id - 1]))
+      expect is_clash(try_booking(planner, drafts[at]), in_memory)
+
+      in_postgres = column("""
+        select other.id from possession it, possession other
+        where it.id = {ids[at]} and clash(other, it) order by other.id
+        """)
+
+      expect in_postgres == in_memory.filter(id => id != ids[at]).map(id => "{id}")
+    }
   })
 }
 

@@ -84,7 +84,8 @@ spec fn Plan.closes(self, chain: Int, moment: Moment) -> Bool {
   @from_mileage.in_chains() <= chain <= @to_mileage.in_chains() and @starts_at <= moment < @ends_at
 }
 
-// Whether two plans would clash if they were on the same line.
+// Whether two plans would clash if they were on the same line. It has to agree with two
+// definitions in SQL, and clashes.stet says why there are three.
 pub fn Plan.overlaps(self, other: Plan) -> Bool {
   claim result == any chain: Int {
     any moment: Moment { @closes(chain, moment) and other.closes(chain, moment) }
