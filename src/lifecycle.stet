@@ -192,11 +192,6 @@ pub fn Possession.apply(edit self, change: Change, signer: Str?, today: Day) -> 
 
   claim if succeeds { @is_frozen() == (was.is_frozen() or signer is not none) }
 
-  // An unsigned amendment within the same week makes no notice due that wasn't already.
-  claim if succeeds and signer is none and not change.is_canceled and week == was.plan.week() {
-    was.is_behind(today) or every stage: Stage { not result.due.has(stage) }
-  }
-
   // An unsigned cancellation reissues the furthest notice that has gone out, and issues no other.
   claim if succeeds and signer is none and change.is_canceled {
     result.reissue == was.reached and result.due.is_empty()
