@@ -6,7 +6,7 @@ import error
 import json { Json }
 import server/account
 import server/auth
-import server/db { Page, Tx }
+import server/db { Tx }
 import server/http { Anyone, NoLimit, Request, Response, SignedIn, Staff }
 import server/mail
 import server/members

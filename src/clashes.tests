@@ -1,6 +1,6 @@
 // A booking, an amendment or a sign-off is refused if it would close track that's already closed.
 import tasks
-import server/scenarios { Reply, TestClient, becomes_true, checkpoint, wait }
+import server/scenarios { TestClient, becomes_true, checkpoint, wait }
 import ./scenes {
   Draft, amend, ann_and_bo, book, cancel, column, is_clash, log_in, mailed, night_of, notices_of,
   pending, saved_rows, sign_off, skip_to, try_booking, with_earlier_bookings, with_server,

@@ -1,5 +1,5 @@
 import sql
-import server/scenarios { anonymous }
+import server/scenarios
 import ./delivery { Status }
 import ./scenes {
   add_planner, amend, book, cancel, column, execute_together, log_in, night_of, sign_off, skip_to,

@@ -1,6 +1,6 @@
 import server/scenarios {
-  Checkpoint, becomes_true, checkpoint, consistently, kill, listen_at, send_sigterm, set_peer,
-  start, wait, write,
+  becomes_true, checkpoint, consistently, kill, listen_at, send_sigterm, set_peer, start, wait,
+  write,
 }
 import ./scenes { Draft, book, execute, log_in, mailed, night_of, skip_to, statuses, with_server }
 

@@ -1,6 +1,6 @@
 // What becomes of a pending change whose time runs out before anyone decides it.
 import time
-import server/scenarios { Reply, becomes_true, checkpoint, wait }
+import server/scenarios { becomes_true, checkpoint, wait }
 import ./scenes {
   add_planner, amend, cancel, column, is_conflict, log_in, mailed, night_of, notices_of, saved_rows,
   sign_off, skip_to, try_booking, with_server,

@@ -1,5 +1,7 @@
 // The rules about a possession over its life: which notices it's owed, and how it may change.
-// Nothing here reads the clock or the database, and no other module can edit a possession.
+// Nothing here reads the clock or the database, and no other module can edit a `Possession` in
+// memory. Only a rename goes around these rules: `renames.save` writes a stored row's line and
+// revision by SQL.
 import json { Json }
 import sql { Row }
 import ./calendar { Day, Stage }

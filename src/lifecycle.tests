@@ -1,4 +1,4 @@
-import time { Date, TimeOfDay }
+import time { Date }
 import ./plans { Mileage }
 
 fn day(date: Str) -> Day { (Date.parse(date) else panic("not a date")).day_number() }

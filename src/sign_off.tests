@@ -1,5 +1,5 @@
 import tasks
-import server/scenarios { Reply, becomes_true, checkpoint, kill, start, wait }
+import server/scenarios { becomes_true, checkpoint, wait }
 import ./scenes {
   add_planner, amend, book, cancel, log_in, mailed, night_of, notices_of, pending, sign_off,
   skip_to, try_booking, with_server,
