@@ -219,7 +219,7 @@ spec fn is_tied(it: Stored, proposed: [Plan], others: [Stored]) -> Bool {
 }
 
 // Skips each picked possession that would hide a clash by leaving its line, whether that's with a
-// plan that's proposed there or with a possession that's skipped.
+// plan that's proposed there or with a possession that's skipped. `picked` ends up in order of id.
 fn hold_back(edit picked: List<Stored>, edit skipped: List<Stored>, proposed: [Plan]) {
   // Possessions only move from one list to the other.
   claim picked.size + skipped.size == (old picked).size + (old skipped).size
@@ -246,13 +246,25 @@ fn hold_back(edit picked: List<Stored>, edit skipped: List<Stored>, proposed: [P
     skipped.append(take_overlapping(edit picked, skipped[done].possession.plan))
     done += 1
   }
+
+  picked.sort_by(it => it.id)
 }
 
+// This doesn't keep the order, which would mean moving the whole list for each link of a chain of
+// clashes. The transaction is idle meanwhile, and Postgres ends it if that lasts for 3 seconds.
 fn take_overlapping(edit from: List<Stored>, plan: Plan) -> List<Stored> {
   claim from.size + result.size == (old from).size
+  claim every it in old from { from.has(it) or result.has(it) }
+  claim every it in from { (old from).has(it) and not it.possession.plan.overlaps(plan) }
+  claim every it in result { it.possession.plan.overlaps(plan) }
 
-  taken = from.filter(it => it.possession.plan.overlaps(plan))
-  if not taken.is_empty() { from.retain(it => not it.possession.plan.overlaps(plan)) }
+  var taken = List<Stored>(), at = 0
+  while at < from.size {
+    invariant every i in 0..at { not from[i].possession.plan.overlaps(plan) }
+
+    if from[at].possession.plan.overlaps(plan) { taken.push(from.swap_remove(at)) } else { at += 1 }
+  }
+
   taken
 }
 
