@@ -25,18 +25,19 @@ These are the ones that neither SPEC.md nor README.md gives.
 - Mileages run from 0m 00ch to 9999m 79ch, with the lower one first, and times from 1970 to 9998. A possession may be in the past, though it then needs a sign-off.
 - In an amendment, a name that's too long or has a control character is refused as `plan.line`, like the plan's other fields. One that only lacks a letter or a digit is refused as `line`.
 - A possession or pending change that's already stored with no letter or digit in its line's name is shown, gets its notices, and can be decided or canceled. An amendment has to give it another name.
-- The `line` filter takes such a name, but not one that's empty, all spaces, too long or has a control character.
+- The `line` filter and a rename's `from` take such a name, but not one that's empty, all spaces, too long or has a control character.
 
 **Changes**
 - Every planner can see and change every possession, and sign off anyone else's change. An admin is a planner too.
 - An amendment that changes nothing is refused.
 - It makes no difference to a pending change if its author is disabled.
-- A sign-off is refused as `not_pending` or `own_change` before it's refused as `lapsed`, and as `clash` last of all. A change that has lapsed still shows what's in its way.
+- A sign-off is refused as `not_pending` or `own_change` before it's refused as `lapsed`, and as `clash` last of all. A change that has lapsed still shows what's in its way, but one that isn't pending shows nothing.
 - A possession that's canceled before its freeze never becomes frozen.
 - A possession that has ended is in none of a rename's lists, even if it clashes with one that's in `not_renamed`.
 
 **Notices**
 - An overdue notice keeps its own due date. It goes before any change to its possession, even a rename, and shows the plan as it was.
+- A notice counts as issued even if the relay refused it, so a change still reissues it.
 - After a move to another week, each notice whose new due day is still to come goes out on that day, as a new version if it has gone before.
 - If a signed-off change is what makes the final notice due, as with a late booking, one final notice serves as both that and the reissue.
 - The step that the relay's reply answers decides whether it's about the notice. A reply to `DATA` is. So is one to `RCPT`, even if its words blame the login or the sender's address.

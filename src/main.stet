@@ -60,7 +60,7 @@ pub fn main() {
   var opened = db.open_from_settings(db.all_serializable())
 
   // A transaction that keeps conflicting is run alone, but only if it takes less than this.
-  // Renaming 2,000 possessions takes a second, or several if they were double booked.
+  // Renaming 2,000 possessions takes a second or two, or far longer if they all clash.
   opened.max_write_pause = 10s
   opened.migrate<database.Migrations>()
   with Db = opened { accounts.add_first_admin() }
