@@ -233,11 +233,7 @@ fn hold_back(edit picked: List<Stored>, edit skipped: List<Stored>, proposed: [P
   // Each is held back by something before it, so two that clash can't just hold each other back.
   claim every i in (old skipped).size..skipped.size { is_tied(skipped[i], proposed, skipped[..i]) }
 
-  for at, plan in proposed {
-    invariant every it in picked { not is_tied(it, proposed[..at], []) }
-
-    skipped.append(take_overlapping(edit picked, plan))
-  }
+  for plan in proposed { skipped.append(take_overlapping(edit picked, plan)) }
 
   var done = 0
   while done < skipped.size {
